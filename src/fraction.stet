@@ -1,0 +1,88 @@
+// Exact fractions of any size. A season's sum has a factor in its denominator for each release, so
+// it soon outgrows a machine word.
+import big { Integer }
+
+pub type Fraction { numerator: Integer, denominator: Integer }
+  claim @denominator.value() > 0
+
+pub spec fn Fraction.top(self) -> Int { @numerator.value() }
+pub spec fn Fraction.bottom(self) -> Int { @denominator.value() }
+
+// Whether this is the number top / bottom.
+pub spec fn Fraction.equals(self, top: Int, bottom: Int) -> Bool {
+  @top() * bottom == top * @bottom()
+}
+
+pub fn Fraction.of(top: i128, bottom: i128 = 1) -> Fraction {
+  require bottom > 0
+  claim result.equals(top, bottom)
+
+  lowest_terms(Integer.from_i128(top), Integer.from_i128(bottom))
+}
+
+pub fn Fraction.plus(self, other: Fraction) -> Fraction {
+  claim result.equals(@top() * other.bottom() + other.top() * @bottom(), @bottom() * other.bottom())
+
+  top = @numerator.mul(other.denominator).add(other.numerator.mul(@denominator))
+  lowest_terms(top, @denominator.mul(other.denominator))
+}
+
+pub fn Fraction.minus(self, other: Fraction) -> Fraction {
+  claim result.equals(@top() * other.bottom() - other.top() * @bottom(), @bottom() * other.bottom())
+
+  top = @numerator.mul(other.denominator).sub(other.numerator.mul(@denominator))
+  lowest_terms(top, @denominator.mul(other.denominator))
+}
+
+pub fn Fraction.times(self, other: Fraction) -> Fraction {
+  claim result.equals(@top() * other.top(), @bottom() * other.bottom())
+
+  lowest_terms(@numerator.mul(other.numerator), @denominator.mul(other.denominator))
+}
+
+pub fn Fraction.is_less_than(self, other: Fraction) -> Bool {
+  claim result == (@top() * other.bottom() < other.top() * @bottom())
+
+  @numerator.mul(other.denominator).compare(other.numerator.mul(@denominator)) < 0
+}
+
+pub fn Fraction.is_negative(self) -> Bool {
+  claim result == (@top() < 0)
+
+  @numerator.sign() < 0
+}
+
+// Writes the fraction in lowest terms, as in 5/4, or as a whole number if it is one.
+pub fn Fraction.exact_text(self) -> Text {
+  if @denominator.to_int() == 1 { "{@numerator}" } else { "{@numerator}/{@denominator}" }
+}
+
+// Rounds to the nearest decimal, with halves away from zero. A negative number keeps its sign even
+// if it rounds to zero.
+pub fn Fraction.decimal_text(self, places: Size) -> Text {
+  require 1 <= places <= 18
+
+  units = @numerator.abs().mul_int(10.pow(places)).div_rounded(@denominator, :half_up)
+    else panic("a denominator is positive")
+  digits = units.decimal().pad_start(places + 1, '0')
+  point = digits.size - places
+  sign = if @is_negative() { "-" } else { "" }
+  "{sign}{digits[..point]}.{digits[point..]}"
+}
+
+fn lowest_terms(top: Integer, bottom: Integer) -> Fraction {
+  proved require bottom.value() > 0
+  claim result.equals(top.value(), bottom.value())
+
+  common = top.magnitude.gcd(bottom.magnitude).to_integer()
+  Fraction { numerator: divide_exactly(top, common), denominator: divide_exactly(bottom, common) }
+}
+
+// The library's gcd is tested but not proved, so this checks that it really is a divisor.
+fn divide_exactly(number: Integer, divisor: Integer) -> Integer {
+  claim divisor.value() != 0 and result.value() * divisor.value() == number.value()
+
+  division = number.div_rem_floor(divisor) else panic("a gcd isn't zero")
+  if not division.remainder.is_zero() { panic("a gcd leaves no remainder") }
+  division.quotient
+}

@@ -1,0 +1,32 @@
+type Denominator = i32 where it > 0
+
+test "fractions are kept in lowest terms" {
+  expect Fraction.of(10, 8).exact_text() == "5/4"
+  expect Fraction.of(-10, 5).exact_text() == "-2"
+  expect Fraction.of(0, 7).exact_text() == "0"
+  expect Fraction.of(1, 3).plus(Fraction.of(1, 6)).exact_text() == "1/2"
+  expect Fraction.of(1, 3).minus(Fraction.of(1, 2)).exact_text() == "-1/6"
+  expect Fraction.of(2, 3).times(Fraction.of(9, 4)).exact_text() == "3/2"
+}
+
+test "a product may outgrow a machine word" {
+  large = Fraction.of(Int.max_value())
+  expect large.times(large).times(large).exact_text()
+    == "784637716923335095224261902710254454442933591094742482943"
+}
+
+test "decimals round halves away from zero" {
+  expect Fraction.of(2, 3).decimal_text(4) == "0.6667"
+  expect Fraction.of(1, 8).decimal_text(2) == "0.13"
+  expect Fraction.of(-1, 8).decimal_text(2) == "-0.13"
+  expect Fraction.of(19_999, 200).decimal_text(2) == "100.00"
+  expect Fraction.of(0).decimal_text(2) == "0.00"
+  expect Fraction.of(-1, 1000).decimal_text(2) == "-0.00"
+}
+
+test "adding and then subtracting loses nothing" (a: i32, b: Denominator, c: i32, d: Denominator) {
+  first = Fraction.of(a, b)
+  second = Fraction.of(c, d)
+  expect first.plus(second).minus(second) == first
+  expect first.is_less_than(second) == (Int(a) * d < Int(c) * b)
+}
