@@ -1,0 +1,74 @@
+import ./samples { problems_of, records_of, recoveries_file, releases_file }
+
+fn parse_catches(text: Str) -> List<Catch> {
+  parse(releases_file([]), text, recoveries_file([])).catches
+}
+
+fn week_31() -> Stratum {
+  Stratum { area: "7B", species: "coho", year: 2026, week: 31 }
+}
+
+test "each kind of record is read" {
+  found = records_of(
+    ["050123,Cedar Creek,coho,2023,100,300"],
+    ["7B,coho,2026,31,50,10"],
+    ["a,7B,coho,2026,31,050123", "b,7B,coho,2026,31,Unreadable"],
+  )
+
+  expect found.releases == [
+    Release {
+      line: 2,
+      tag_code: "050123",
+      hatchery: "Cedar Creek",
+      species: "coho",
+      brood_year: 2023,
+      tagged: 100,
+      untagged: 300,
+    },
+  ]
+  expect found.catches == [Catch { line: 2, stratum: week_31(), caught: 50, sampled: 10 }]
+  expect found.recoveries == [
+    Recovery { line: 2, id: "a", stratum: week_31(), tag_code: "050123" },
+    Recovery { line: 3, id: "b", stratum: week_31(), tag_code: none },
+  ]
+}
+
+test "a spreadsheet's export is read, whatever its separator and order of columns" {
+  text = "\u{feff}Sampled,Caught, Week ,Year,Species,Area,Notes\r\n,,,,,,\r\n10, 50 ,31,2026,coho,7B,\"a, b\"\r\n"
+  expect parse_catches(text.replace(",", each(",", ";", "\t", "|")))
+    == [Catch { line: 3, stratum: week_31(), caught: 50, sampled: 10 }]
+}
+
+test "every bad row of every file is reported" {
+  expect problems_of(
+    () => records_of(
+      ["A,H,coho,23,1,0", "B,H,coho,2023,0,5", "unreadable,H,coho,2023,1,0"],
+      [
+        "7B,coho,2026,55,5,1", "7B,coho,2026,31,5,6", "7B,coho,2026,32,5,",
+        "7B,coho,2026,33,1.5,-1",
+      ],
+      ["a,7B,coho,2026,31,"],
+    )
+  )
+    == [
+      `releases:2: brood_year should be a whole number from 1000 to 9999, not "23"`,
+      `releases:3: tagged should be a whole number from 1 to 9223372036854775807, not "0"`,
+      "releases:4: a release needs a real tag_code",
+      `catches:2: week should be a whole number from 1 to 54, not "55"`,
+      "catches:3: more fish were sampled (6) than caught (5)",
+      "catches:4: sampled is blank",
+      `catches:5: caught should be a whole number from 0 to 9223372036854775807, not "1.5"`,
+      "recoveries:2: tag_code is blank",
+    ]
+}
+
+test "a file that isn't a table of the right columns is refused" {
+  expect problems_of(() => parse_catches("area,species,year,week\n"))
+    == ["catches:1: the header lacks caught, sampled"]
+  expect problems_of(() => parse_catches(""))
+    == ["catches:1: the header lacks area, species, year, week, caught, sampled"]
+  expect problems_of(() => records_of(catches: ["7B,coho,2026,31,1,200,50"]))
+    == ["catches:2: a row has a different number of cells than the header"]
+  expect problems_of(() => records_of(catches: ["\"7B,coho"]))
+    == ["catches:2: a quote isn't closed"]
+}

@@ -1,0 +1,27 @@
+// Builds the three files for other modules' tests.
+import ./records { Records }
+import ./sheet { Problem }
+
+pub fn releases_file(rows: [Str]) -> Text {
+  file("tag_code,hatchery,species,brood_year,tagged,untagged", rows)
+}
+
+pub fn catches_file(rows: [Str]) -> Text { file("area,species,year,week,caught,sampled", rows) }
+
+pub fn recoveries_file(rows: [Str]) -> Text {
+  file("recovery_id,area,species,year,week,tag_code", rows)
+}
+
+fn file(header: Str, rows: [Str]) -> Text { "{header}\n{rows.join("\n")}\n" }
+
+pub fn records_of(releases: [Str] = [], catches: [Str] = [], recoveries: [Str] = []) -> Records {
+  records.parse(releases_file(releases), catches_file(catches), recoveries_file(recoveries))
+}
+
+// Returns a line for each reason that `attempt` refuses its records.
+pub fn problems_of<T>(attempt: fn() -> T fails records.Refusal) -> List<Text> {
+  _ = attempt() catch refusal { return refusal.problems.map(describe) }
+  []
+}
+
+fn describe(problem: Problem) -> Text { "{problem.file.name}:{problem.line}: {problem.message}" }
