@@ -9,6 +9,10 @@ pub type WeekNumber = Int where 1 <= it <= 54  // A calendar year can touch 54 w
 pub data Stratum { area: Text, species: Text, year: Year, week: WeekNumber }
 pub Stratum is Ordered
 
+pub Stratum is Shown {
+  fn text(self) -> Text { "{@species} in area {@area}, week {@week} of {@year}" }
+}
+
 // A group of young fish, of which the tagged ones all carry one code.
 pub data Release {
   line: Int,
