@@ -13,6 +13,14 @@ pub Stratum is Shown {
   fn text(self) -> Text { "{@species} in area {@area}, week {@week} of {@year}" }
 }
 
+// Whether this is the week after `other`, in the same area, species and year.
+pub fn Stratum.follows(self, other: Stratum) -> Bool {
+  @area == other.area
+    and @species == other.species
+    and @year == other.year
+    and @week == other.week + 1
+}
+
 // A group of young fish, of which the tagged ones all carry one code.
 pub data Release {
   line: Int,

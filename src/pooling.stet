@@ -1,0 +1,122 @@
+// Joins weeks that were sampled too thinly to the weeks beside them.
+import ./fraction { Fraction }
+import ./linking { Week }
+
+pub type Percent = Int where 0 <= it <= 100
+
+// The weeks at start..end, which share one sample. Most pools are a single week.
+pub data Pool { start: Size, end: Size }
+
+// Goes through the weeks in order. While the newest pool is thin, it takes in the pool before it or
+// the week after it, whichever gives it the higher sampling rate.
+pub fn pool_weeks(weeks: [Week], min_rate: Percent) -> List<Pool> {
+  claim covers_once(result, weeks.size)
+  claim every pool in result { is_unbroken(weeks, pool) }
+  claim every pool in result { has_cause(weeks, pool, min_rate) }
+  claim every pool in result { is_finished(weeks, pool, min_rate) }
+
+  var pools = List<Pool>(), next = 0
+  while next < weeks.size {
+    invariant covers_once(pools, next) and next <= weeks.size
+    invariant every done in pools { is_unbroken(weeks, done) }
+    invariant every done in pools { has_cause(weeks, done, min_rate) }
+    invariant every done in pools { is_finished(weeks, done, min_rate) }
+
+    var pool = Pool { start: next, end: next + 1 }
+    while is_thin(weeks[pool.start..pool.end], min_rate) {
+      invariant covers_once(pools, pool.start) and pool.start < pool.end <= weeks.size
+      invariant is_unbroken(weeks, pool) and has_cause(weeks, pool, min_rate)
+      invariant every done in pools { is_unbroken(weeks, done) }
+      invariant every done in pools { has_cause(weeks, done, min_rate) }
+      invariant every done in pools { is_finished(weeks, done, min_rate) }
+
+      can_look_back = pool.start > 0 and can_pool(weeks[pool.start - 1], weeks[pool.start])
+      can_look_ahead = pool.end < weeks.size and can_pool(weeks[pool.end - 1], weeks[pool.end])
+      if can_look_back
+          and (not can_look_ahead or prefers_earlier(weeks, pools[pools.size - 1], pool)) {
+        pool.start = pools.remove(pools.size - 1).start
+      } else if can_look_ahead {
+        pool.end += 1
+      } else {
+        break
+      }
+    }
+
+    pools.push(pool)
+    next = pool.end
+  }
+
+  pools
+}
+
+pub fn is_thin(weeks: [Week], min_rate: Percent) -> Bool {
+  claim result == is_under_rate(weeks, min_rate)
+
+  100 * total_sampled(weeks) < min_rate * total_caught(weeks)
+}
+
+pub fn total_caught(weeks: [Week]) -> i128 { weeks.sum(week => i128(week.caught)) }
+pub fn total_sampled(weeks: [Week]) -> i128 { weeks.sum(week => i128(week.sampled)) }
+
+// Whether `pool` gets at least as high a rate from the pool before it as from the week after it.
+fn prefers_earlier(weeks: [Week], earlier: Pool, pool: Pool) -> Bool {
+  with_earlier = sampling_rate(weeks[earlier.start..pool.end])
+  with_later = sampling_rate(weeks[pool.start..pool.end + 1])
+  not with_earlier.is_less_than(with_later)
+}
+
+fn sampling_rate(weeks: [Week]) -> Fraction {
+  Fraction.of(total_sampled(weeks), total_caught(weeks))
+}
+
+// A week that nobody sampled stays alone, so that its catch isn't credited to a neighbor's tags.
+fn can_pool(first: Week, second: Week) -> Bool {
+  first.sampled > 0 and second.sampled > 0 and second.stratum.follows(first.stratum)
+}
+
+// Whether each of the first `count` weeks is in exactly one of the pools.
+pub spec fn covers_once(pools: [Pool], count: Int) -> Bool {
+  count == (if pools.size == 0 { 0 } else { pools[pools.size - 1].end })
+    and (pools.size == 0 or pools[0].start == 0)
+    and (every pool in pools { pool.start < pool.end <= count })
+    and (every at in 1..pools.size { pools[at].start == pools[at - 1].end })
+}
+
+// Whether the week at `at` and the one before it are adjacent, in one fishery, and both sampled.
+pub spec fn is_joint(weeks: [Week], at: Int) -> Bool {
+  if not 0 < at < weeks.size { return false }
+  before = weeks[at - 1]
+  after = weeks[at]
+  before.stratum.area == after.stratum.area
+    and before.stratum.species == after.stratum.species
+    and before.stratum.year == after.stratum.year
+    and before.stratum.week + 1 == after.stratum.week
+    and before.sampled != 0
+    and after.sampled != 0
+}
+
+// A pool never crosses a gap, or reaches into another area, species or year, or an unsampled week.
+pub spec fn is_unbroken(weeks: [Week], pool: Pool) -> Bool {
+  every at in pool.start + 1..pool.end { is_joint(weeks, at) }
+}
+
+// Weeks are only pooled if one of them was thin.
+pub spec fn has_cause(weeks: [Week], pool: Pool, min_rate: Int) -> Bool {
+  pool.end == pool.start + 1 or any at in pool.start..pool.end {
+    at < weeks.size and 100 * weeks[at].sampled < min_rate * weeks[at].caught
+  }
+}
+
+// A pool only stays thin if there's no week left that it could take in.
+pub spec fn is_finished(weeks: [Week], pool: Pool, min_rate: Int) -> Bool {
+  pool.start <= pool.end <= weeks.size
+    and if is_under_rate(weeks[pool.start..pool.end], min_rate) {
+      not is_joint(weeks, pool.start) and not is_joint(weeks, pool.end)
+    } else {
+      true
+    }
+}
+
+pub spec fn is_under_rate(weeks: [Week], min_rate: Int) -> Bool {
+  100 * weeks.sum(week => week.sampled) < min_rate * weeks.sum(week => week.caught)
+}
