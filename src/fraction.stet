@@ -40,6 +40,42 @@ pub fn Fraction.times(self, other: Fraction) -> Fraction {
   lowest_terms(@numerator.mul(other.numerator), @denominator.mul(other.denominator))
 }
 
+// Returns `count` times all of the factors.
+pub fn product(count: Int, factors: [Fraction]) -> Fraction {
+  claim result.is_product(count, factors)
+
+  var so_far = Fraction.of(count)
+  for at, factor in factors {
+    invariant so_far.is_product(count, factors[..at])
+
+    next = so_far.times(factor)
+    proof product_grows(so_far, factor, next, count * tops(factors[..at]), bottoms(factors[..at]))
+    so_far = next
+  }
+
+  so_far
+}
+
+pub spec fn Fraction.is_product(self, count: Int, factors: [Fraction]) -> Bool {
+  @equals(count * tops(factors), bottoms(factors))
+}
+
+pub spec fn tops(factors: [Fraction]) -> Int {
+  last = factors.last() else return 1
+  tops(factors[..factors.size - 1]) * last.top()
+}
+
+pub spec fn bottoms(factors: [Fraction]) -> Int {
+  last = factors.last() else return 1
+  bottoms(factors[..factors.size - 1]) * last.bottom()
+}
+
+proof fn product_grows(so_far: Fraction, factor: Fraction, next: Fraction, top: Int, bottom: Int) {
+  require so_far.equals(top, bottom)
+  require next.equals(so_far.top() * factor.top(), so_far.bottom() * factor.bottom())
+  claim next.equals(top * factor.top(), bottom * factor.bottom())
+}
+
 pub fn Fraction.is_less_than(self, other: Fraction) -> Bool {
   claim result == (@top() * other.bottom() < other.top() * @bottom())
 

@@ -32,6 +32,8 @@ pub data Release {
   untagged: Count,
 } where tagged >= 1
 
+pub fn Release.total(self) -> i128 { i128(@tagged) + @untagged }
+
 // How many fish were caught, and how many of those were inspected for tags.
 pub data Catch { line: Int, stratum: Stratum, caught: Count, sampled: Count }
   where sampled <= caught

@@ -1,0 +1,165 @@
+// Scales each pool's tags up to the fish that they stand for, and shares those among its weeks.
+import ./fraction { Fraction }
+import ./linking { Week }
+import ./pooling { Percent }
+import ./records { Count, Release, Stratum, WeekNumber }
+
+// What a pool's weeks come to together.
+pub data Sample {
+  first_week: WeekNumber,
+  last_week: WeekNumber,
+  caught: i128,
+  sampled: i128,
+  tags_found: Int,
+  tags_read: Int,
+  is_thin: Bool,
+}
+
+pub data Origin { hatchery: Text, age: Int }
+pub Origin is Ordered
+
+// How many of a pool's tags came from one release.
+pub data CodeCount { release: Frozen<Release>, tags: Size }
+
+// A pool's tags from one hatchery and age. `release_factor` is the mean of those tags' factors.
+pub data Group { origin: Origin, codes: List<CodeCount>, tags: Size, release_factor: Fraction }
+
+// The fish of one group in one week. `week_tags` were found in this very week.
+pub data Estimate {
+  group: Frozen<Group>,
+  week_tags: Size,
+  sample_factor: Fraction,
+  read_factor: Fraction,
+  week_share: Fraction,
+  fish: Fraction,
+}
+
+pub type Reason = not_sampled | no_tag_read
+
+// `unassigned` is the catch that no tag stands for. It's negative if the estimates exceed the
+// catch.
+pub type Outcome = unknown(Reason) | estimated(estimates: List<Estimate>, unassigned: Fraction)
+
+pub data WeekResult { stratum: Stratum, caught: Count, sample: Sample, outcome: Outcome }
+
+pub fn expand(weeks: [Week], min_rate: Percent) -> List<WeekResult> {
+  // Every week has its result, and catch that nobody sampled is unknown.
+  claim result.size == weeks.size
+  claim every at, week in weeks { is_result_for(result[at], week) }
+
+  var results = List<WeekResult>()
+  pools = pooling.pool_weeks(weeks, min_rate)
+  for done, pool in pools {
+    invariant results.size == if done == 0 { 0 } else { pools[done - 1].end }
+    invariant results.size <= weeks.size
+      and every at, found in results { is_result_for(found, weeks[at]) }
+
+    results.append(expand_pool(weeks[pool.start..pool.end], min_rate))
+  }
+
+  results
+}
+
+pub spec fn is_result_for(found: WeekResult, week: Week) -> Bool {
+  found.stratum == week.stratum
+    and found.caught == week.caught
+    and (found.outcome is :unknown(:not_sampled)) == (week.caught > 0 and week.sampled == 0)
+}
+
+fn expand_pool(weeks: [Week], min_rate: Percent) -> List<WeekResult> {
+  require not weeks.is_empty()
+  claim result.size == weeks.size
+  claim every at, week in weeks { is_result_for(result[at], week) }
+
+  releases = weeks.flat_map(week => week.tags.filter_map(tag => tag.release))
+  sample = Sample {
+    first_week: weeks[0].stratum.week,
+    last_week: weeks[weeks.size - 1].stratum.week,
+    caught: pooling.total_caught(weeks),
+    sampled: pooling.total_sampled(weeks),
+    tags_found: weeks.sum(week => week.tags.size),
+    tags_read: releases.size,
+    is_thin: pooling.is_thin(weeks, min_rate),
+  }
+
+  groups = groups_of(releases, weeks[0].stratum.year)
+  weeks.map(week => WeekResult {
+    stratum: week.stratum,
+    caught: week.caught,
+    sample,
+    outcome: outcome_of(week, sample, groups),
+  })
+}
+
+fn origin_of(release: Release, year: Int) -> Origin {
+  Origin { hatchery: release.hatchery, age: year - release.brood_year }
+}
+
+// `releases` has an item for each tag that was read.
+fn groups_of(releases: [Frozen<Release>], year: Int) -> List<Frozen<Group>> {
+  var groups = List<Frozen<Group>>()
+  for origin, members in releases.group_by(release => origin_of(release.value, year)) {
+    codes = members
+      .group_by(release => release.tag_code)
+      .map((_, same) => CodeCount { release: same[0], tags: same.size })
+      .sorted_by(code => code.release.tag_code[..])
+    var total = Fraction.of(0)
+    for code in codes {
+      total = total.plus(release_factor(code.release.value).times(Fraction.of(code.tags)))
+    }
+
+    mean = total.times(Fraction.of(1, members.size))
+    groups.push(Frozen.of(Group { origin, codes, tags: members.size, release_factor: mean }))
+  }
+
+  groups.sorted_by(group => group.origin)
+}
+
+// How many of a release's fish there are for each one that has a tag.
+fn release_factor(release: Release) -> Fraction {
+  claim result.equals(release.tagged + release.untagged, release.tagged)
+
+  Fraction.of(release.total(), release.tagged)
+}
+
+fn outcome_of(week: Week, sample: Sample, groups: [Frozen<Group>]) -> Outcome {
+  claim (result is :unknown(:not_sampled)) == (week.caught > 0 and week.sampled == 0)
+
+  if week.caught > 0 and week.sampled == 0 { return :unknown(:not_sampled) }
+
+  // Some of these fish came from hatcheries, but nothing says which.
+  if sample.tags_found > 0 and sample.tags_read == 0 { return :unknown(:no_tag_read) }
+
+  var own_tags = Map<Origin, Int>()
+  for tag in week.tags {
+    if tag.release is some(release) {
+      own_tags.increment(origin_of(release.value, week.stratum.year))
+    }
+  }
+
+  estimates =
+    groups.map(group => estimate(group, sample, week.caught, own_tags.get(group.origin) else 0))
+  var unassigned = Fraction.of(week.caught)
+  for Estimate { fish, .. } in estimates { unassigned = unassigned.minus(fish) }
+  :estimated(estimates, unassigned)
+}
+
+fn estimate(group: Frozen<Group>, sample: Sample, week_caught: Count, week_tags: Size) -> Estimate {
+  claim result.group == group
+  claim result.sample_factor.equals(sample.caught, sample.sampled)
+  claim result.read_factor.equals(sample.tags_found, sample.tags_read)
+  claim result.week_share.equals(week_caught, sample.caught)
+  claim result.fish.is_product(group.tags, [
+    result.sample_factor,
+    result.read_factor,
+    group.release_factor,
+    result.week_share,
+  ])
+
+  sample_factor = Fraction.of(sample.caught, sample.sampled)
+  read_factor = Fraction.of(sample.tags_found, sample.tags_read)
+  week_share = Fraction.of(week_caught, sample.caught)
+  fish =
+    fraction.product(group.tags, [sample_factor, read_factor, group.release_factor, week_share])
+  Estimate { group, week_tags, sample_factor, read_factor, week_share, fish }
+}

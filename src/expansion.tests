@@ -1,0 +1,62 @@
+import ./linking
+import ./samples { records_of }
+
+const releases: [Str] = [
+  "A,Cedar,coho,2023,100,300",
+  "B,Cedar,coho,2023,300,100",
+  "C,Cedar,coho,2024,100,0",
+  "D,Alder,coho,2023,100,0",
+  "E,Alder,coho,2023,1,999",
+]
+
+// Each catch is "week,caught,sampled", and each tag "week,code". Returns a line for each week.
+fn expanded(catches: [Str], tags: [Str]) -> List<Text> {
+  var recoveries = List<Text>()
+  for id, tag in tags { recoveries.push("{id},7,coho,2026,{tag}") }
+  rows = catches.map(row => "7,coho,2026,{row}")
+  season =
+    linking.link(records_of(releases, rows.map(row => row[..]), recoveries.map(row => row[..])))
+  expand(season.weeks, 20).map(week => match week.outcome {
+    :unknown(reason) => "{week.caught} {reason.name}"
+    :estimated(estimates, unassigned) => {
+      parts = estimates.map(found => {
+        "{found.group.origin.hatchery}{found.group.origin.age}={found.fish.exact_text()} "
+      })
+
+      "{parts.join("")}rest={unassigned.exact_text()}"
+    }
+  })
+}
+
+test "a tag is scaled for unsampled fish, unreadable tags and the untagged share" {
+  expect expanded(["1,100,100"], ["1,D"]) == ["Alder3=1 rest=99"]
+  expect expanded(["1,100,30"], ["1,D"]) == ["Alder3=10/3 rest=290/3"]
+  expect expanded(["1,100,100"], ["1,D", "1,C", "1,unreadable"])
+    == ["Alder3=3/2 Cedar2=3/2 rest=97"]
+  expect expanded(["1,100,100"], ["1,A"]) == ["Cedar3=4 rest=96"]
+  expect expanded(["1,100,30"], ["1,A", "1,unreadable"]) == ["Cedar3=80/3 rest=220/3"]
+}
+
+test "releases of one hatchery and age each keep their own untagged share" {
+  // 4 + 4 + 4/3. Adding the two releases together first would give 6.
+  expect expanded(["1,100,100"], ["1,A", "1,B", "1,A"]) == ["Cedar3=28/3 rest=272/3"]
+}
+
+test "a pool's fish are shared among its weeks by their catch" {
+  expect expanded(["1,300,10", "2,100,90"], ["2,D", "1,unreadable"])
+    == ["Alder3=6 rest=294", "Alder3=2 rest=98"]
+}
+
+test "catch that nobody sampled is unknown, even between well sampled weeks" {
+  expect expanded(["1,10,10", "2,500,0", "3,10,10"], ["1,D", "3,D"])
+    == ["Alder3=1 rest=9", "500 not_sampled", "Alder3=1 rest=9"]
+}
+
+test "a sample with no tags is unassigned, and one with only unreadable tags is unknown" {
+  expect expanded(["1,100,50", "2,100,50", "3,0,0"], ["2,unreadable"])
+    == ["rest=100", "100 no_tag_read", "rest=0"]
+}
+
+test "an estimate isn't cut down to fit the catch" {
+  expect expanded(["1,100,50"], ["1,E"]) == ["Alder3=2000 rest=-1900"]
+}
