@@ -116,7 +116,7 @@ fn groups_of(releases: [Frozen<Release>], year: Int) -> List<Frozen<Group>> {
 }
 
 // How many of a release's fish there are for each one that has a tag.
-fn release_factor(release: Release) -> Fraction {
+pub fn release_factor(release: Release) -> Fraction {
   claim result.equals(release.tagged + release.untagged, release.tagged)
 
   Fraction.of(release.total(), release.tagged)

@@ -1,0 +1,127 @@
+// Writes the estimates as CSV. This is the only place where a number is rounded.
+import csv
+import ./expansion { Estimate, WeekResult }
+import ./fraction { Fraction }
+
+// Decimals are for a spreadsheet, which would take 5/4 for a date. Fractions are for a program.
+pub type Style = decimals | fractions
+
+const week_columns: [Str] = [
+  "area", "species", "year", "week", "result", "hatchery", "age", "fish", "notes", "week_caught",
+  "pool_first_week", "pool_last_week", "pool_caught", "pool_sampled", "pool_tags_found",
+  "pool_tags_read",
+]
+
+// These are blank unless the row is a hatchery's.
+const factor_columns: [Str] = [
+  "week_tags", "pool_tags", "sample_factor", "read_factor", "release_factor", "week_share",
+  "tag_codes",
+]
+
+// Each week has a row for each hatchery and age, and then one for the rest of its catch.
+pub fn by_area(weeks: [WeekResult], style: Style) -> Text {
+  var out = style.writer()
+  out.write_row(week_columns.map(name => "{name}") + factor_columns.map(name => "{name}"))
+  for week in weeks {
+    match week.outcome {
+      :unknown(_) => {
+        out.write_row(week_cells(week, :unknown, Fraction.of(week.caught), style) + no_factors())
+      }
+      :estimated(estimates, unassigned) => {
+        for estimate in estimates {
+          cells = week_cells(week, :hatchery(estimate.group.origin), estimate.fish, style)
+          out.write_row(cells + factor_cells(estimate, style))
+        }
+
+        out.write_row(week_cells(week, :unassigned, unassigned, style) + no_factors())
+      }
+    }
+  }
+
+  style.finish(out.take_text())
+}
+
+// What a row says of its fish.
+type Source = hatchery(expansion.Origin) | unassigned | unknown
+
+fn Source.cells(self) -> List<Text> {
+  match self {
+    :hatchery(origin) => ["hatchery", origin.hatchery, "{origin.age}"]
+    :unassigned => ["unassigned", "", ""]
+    :unknown => ["unknown", "", ""]
+  }
+}
+
+// What a reader should know before relying on a week's rows.
+type Note = not_sampled | no_tag_read | thin | over_catch
+
+fn Note.applies_to(self, week: WeekResult) -> Bool {
+  match self {
+    :not_sampled => week.outcome is :unknown(:not_sampled)
+    :no_tag_read => week.outcome is :unknown(:no_tag_read)
+    :thin => week.sample.is_thin and week.sample.sampled > 0
+    :over_catch => week.outcome is :estimated(_, unassigned) and unassigned.is_negative()
+  }
+}
+
+fn notes_cell(weeks: [WeekResult]) -> Text {
+  Note.all.filter(note => weeks.any(week => note.applies_to(week))).map(note => note.name).join(" ")
+}
+
+fn week_cells(week: WeekResult, source: Source, fish: Fraction, style: Style) -> List<Text> {
+  stratum = week.stratum
+  sample = week.sample
+  place: List<Text> = [stratum.area, stratum.species, "{stratum.year}", "{stratum.week}"]
+  place + source.cells() + [
+    style.fish(fish),
+    notes_cell([week]),
+    "{week.caught}",
+    "{sample.first_week}",
+    "{sample.last_week}",
+    "{sample.caught}",
+    "{sample.sampled}",
+    "{sample.tags_found}",
+    "{sample.tags_read}",
+  ]
+}
+
+fn no_factors() -> List<Text> { List<Text>.filled(factor_columns.size, "") }
+
+fn factor_cells(estimate: Estimate, style: Style) -> List<Text> {
+  codes = estimate.group.codes.map(code => {
+    factor = expansion.release_factor(code.release.value)
+    "{code.release.tag_code} ({code.tags} x {style.factor(factor)})"
+  })
+
+  [
+    "{estimate.week_tags}",
+    "{estimate.group.tags}",
+    style.factor(estimate.sample_factor),
+    style.factor(estimate.read_factor),
+    style.factor(estimate.group.release_factor),
+    style.factor(estimate.week_share),
+    codes.join(" "),
+  ]
+}
+
+fn Style.fish(self, fish: Fraction) -> Text { @number(fish, 2) }
+fn Style.factor(self, factor: Fraction) -> Text { @number(factor, 4) }
+
+fn Style.number(self, number: Fraction, places: Size) -> Text {
+  match self {
+    :decimals => number.decimal_text(places)
+    :fractions => number.exact_text()
+  }
+}
+
+fn Style.writer(self) -> csv.Writer {
+  match self {
+    :decimals => csv.Writer.for_people(',', line_ending: :lf)
+    :fractions => csv.Writer.for_programs(',', line_ending: :lf)
+  }
+}
+
+// Excel garbles names that aren't ASCII unless the file begins with a byte-order mark.
+fn Style.finish(self, take text: Text) -> Text {
+  if self is :decimals and not text.is_ascii() { "\u{feff}{text}" } else { text }
+}
