@@ -42,6 +42,13 @@ pub type Outcome = unknown(Reason) | estimated(estimates: List<Estimate>, unassi
 
 pub data WeekResult { stratum: Stratum, caught: Count, sample: Sample, outcome: Outcome }
 
+pub fn WeekResult.estimates(self) -> [Estimate] {
+  match @outcome {
+    :unknown(_) => []
+    :estimated(estimates, _) => estimates
+  }
+}
+
 pub fn expand(weeks: [Week], min_rate: Percent) -> List<WeekResult> {
   // Every week has its result, and catch that nobody sampled is unknown.
   claim result.size == weeks.size

@@ -17,6 +17,7 @@ data Options {
   catches: cli.File,  // columns: area, species, year, week, caught, sampled
   recoveries: cli.File,  // columns: recovery_id, area, species, year, week, tag_code
   min_rate: pooling.Percent = 20,  // pool a week if less than this much of its catch was sampled
+  totals: Bool,  // add up the areas, and leave out the factors
   exact: Bool,  // print fractions in place of rounded decimals
 }
 
@@ -74,7 +75,8 @@ fn main() -> u8 {
 
   weeks = expansion.expand(season.weeks, options.min_rate)
   style: report.Style = if options.exact { :fractions } else { :decimals }
-  io.with_stdout(add => add(report.by_area(weeks, style))) catch e {
+  output = if options.totals { report.totals(weeks, style) } else { report.by_area(weeks, style) }
+  io.with_stdout(add => add(output)) catch e {
     return io.report(3, "expand-tags: the output is incomplete: {e}")
   }
 

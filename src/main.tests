@@ -50,6 +50,22 @@ test "--exact prints fractions, and --min-rate decides what is pooled" with scen
   })
 }
 
+test "--totals adds up the areas before it rounds, and keeps unknown catch apart" with scenarios {
+  with_tool(() => {
+    write_file("c", catches_file([
+      "7,coho,2026,10,9,9", "8,coho,2026,9,9,9", "9,coho,2026,9,9,9", "6,coho,2026,9,70,0",
+    ]))
+    write_file("t", recoveries_file(["a,8,coho,2026,9,B", "b,9,coho,2026,9,B"]))
+    expect run_command("r c t --totals").stdout.lines() == [
+      "species,year,week,result,hatchery,age,fish,notes",
+      "coho,2026,9,hatchery,Cedar,3,2.67,not_sampled",
+      "coho,2026,9,unassigned,,,15.33,not_sampled",
+      "coho,2026,9,unknown,,,70.00,not_sampled",
+      "coho,2026,10,unassigned,,,9.00,",
+    ]
+  })
+}
+
 test "doubtful weeks have notes" with scenarios {
   with_tool(() => {
     write_file("c", catches_file(["7,coho,2026,1,100,1", "8,coho,2026,1,10,5"]))

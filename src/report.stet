@@ -23,26 +23,73 @@ pub fn by_area(weeks: [WeekResult], style: Style) -> Text {
   var out = style.writer()
   out.write_row(week_columns.map(name => "{name}") + factor_columns.map(name => "{name}"))
   for week in weeks {
-    match week.outcome {
-      :unknown(_) => {
-        out.write_row(week_cells(week, :unknown, Fraction.of(week.caught), style) + no_factors())
-      }
-      :estimated(estimates, unassigned) => {
-        for estimate in estimates {
-          cells = week_cells(week, :hatchery(estimate.group.origin), estimate.fish, style)
-          out.write_row(cells + factor_cells(estimate, style))
-        }
+    for estimate in week.estimates() {
+      cells = week_cells(week, :hatchery(estimate.group.origin), estimate.fish, style)
+      out.write_row(cells + factor_cells(estimate, style))
+    }
 
-        out.write_row(week_cells(week, :unassigned, unassigned, style) + no_factors())
-      }
+    (source, fish) = rest_of(week)
+    out.write_row(week_cells(week, source, fish, style) + no_factors())
+  }
+
+  style.finish(out.take_text())
+}
+
+// Adds up the areas. Each total has the notes of every area that fished that species in that week.
+pub fn totals(weeks: [WeekResult], style: Style) -> Text {
+  var out = style.writer()
+  out.write_row(["species", "year", "week", "result", "hatchery", "age", "fish", "notes"])
+  by_week = weeks.group_by(week => (week.stratum.species, week.stratum.year, week.stratum.week))
+  for (species, year, number) in by_week.keys().sorted() {
+    areas = by_week[(species, year, number)]
+    place: List<Text> = [species, "{year}", "{number}"]
+    notes = notes_cell(areas)
+    sums = sums_by_source(areas)
+    for source in sums.keys().sorted_by(key => key.sort_key()) {
+      out.write_row(place + source.cells() + [style.fish(sums[source]), notes])
     }
   }
 
   style.finish(out.take_text())
 }
 
+fn sums_by_source(weeks: [WeekResult]) -> Map<Source, Fraction> {
+  var sums = Map<Source, Fraction>()
+  for week in weeks {
+    for estimate in week.estimates() {
+      add_to(edit sums, :hatchery(estimate.group.origin), estimate.fish)
+    }
+
+    (source, fish) = rest_of(week)
+    add_to(edit sums, source, fish)
+  }
+
+  sums
+}
+
+fn add_to(edit sums: Map<Source, Fraction>, source: Source, fish: Fraction) {
+  edit sum = sums.get_or_insert(source, Fraction.of(0))
+  sum = sum.plus(fish)
+}
+
+// Returns the part of a week's catch that isn't credited to a hatchery.
+fn rest_of(week: WeekResult) -> (Source, Fraction) {
+  match week.outcome {
+    :unknown(_) => (:unknown, Fraction.of(week.caught))
+    :estimated(_, unassigned) => (:unassigned, unassigned)
+  }
+}
+
 // What a row says of its fish.
 type Source = hatchery(expansion.Origin) | unassigned | unknown
+
+fn Source.sort_key(self) -> (Int, Str, Int) {
+  match self {
+    :hatchery(origin) => (0, origin.hatchery, origin.age)
+    :unassigned => (1, "", 0)
+    :unknown => (2, "", 0)
+  }
+}
 
 fn Source.cells(self) -> List<Text> {
   match self {
