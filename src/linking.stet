@@ -40,6 +40,7 @@ pub fn link(records: Records) -> Season {
     if not is_new { repeats.push(recovery) }
   }
 
+  check_numbers_tagged(records.releases, tally.counted, edit problems)
   if not problems.is_empty() { fail Refusal { problems } }
   Season { weeks: tally.weeks.values().sorted_by(week => week.stratum), repeats }
 }
@@ -115,6 +116,27 @@ fn weeks_without_tags(catches: [Catch], edit problems: List<Problem>) -> Map<Str
   }
 
   weeks
+}
+
+// A release can't give back more tags than went out with it.
+fn check_numbers_tagged(
+  releases: [Release],
+  counted: Map<Text, Recovery>,
+  edit problems: List<Problem>,
+) {
+  claim problems.size >= old problems.size
+
+  var recovered = Map<Text, Int>()
+  for _, recovery in counted {
+    if recovery.tag_code is some(code) { recovered.increment(code) }
+  }
+
+  for release in releases {
+    if recovered.get(release.tag_code) is some(count) and count > release.tagged {
+      message = "tag code {release.tag_code} has more recoveries ({count}) than tagged fish ({release.tagged})"
+      problems.push(Problem { file: :releases, line: release.line, message })
+    }
+  }
 }
 
 // Returns none for a tag that couldn't be read.

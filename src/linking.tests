@@ -77,3 +77,15 @@ test "every recovery that contradicts the other records is reported" {
       "recoveries:10: tag code B was caught before its brood year, 2024",
     ]
 }
+
+test "a release can't have more recoveries than tagged fish" {
+  expect problems_of(
+    () => link(
+      records_of(
+        ["A,Cedar,coho,2023,1,99", "B,Cedar,coho,2023,1,99"],
+        ["7,coho,2026,9,50,10"],
+        ["a,7,coho,2026,9,A", "b,7,coho,2026,9,A", "c,7,coho,2026,9,B", "c,7,coho,2026,9,B"],
+      )
+    )
+  ) == ["releases:2: tag code A has more recoveries (2) than tagged fish (1)"]
+}
