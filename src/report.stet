@@ -42,10 +42,10 @@ pub fn totals(weeks: [WeekResult], style: Style) -> Text {
   by_week = weeks.group_by(week => (week.stratum.species, week.stratum.year, week.stratum.week))
   for (species, year, number) in by_week.keys().sorted() {
     areas = by_week[(species, year, number)]
-    place: List<Text> = [species, "{year}", "{number}"]
     notes = notes_cell(areas)
     sums = sums_by_source(areas)
     for source in sums.keys().sorted_by(key => key.sort_key()) {
+      place: List<Text> = [species, "{year}", "{number}"]
       out.write_row(place + source.cells() + [style.fish(sums[source]), notes])
     }
   }
