@@ -26,3 +26,28 @@
    until it is printed.
 5. Every fish that was caught is accounted for: a week's rows add up to its catch.
 6. Records that contradict each other give no estimates, and I'm told which lines to mend.
+
+## Other rules
+
+- Names, ids and tag codes must match exactly, apart from the spaces around them. So `Coho` isn't
+  `coho`, and `050311` isn't `50311`. Column names and the word `unreadable` may be in any case.
+- A blank cell is refused, and never read as zero or as unreadable. A wholly blank row is skipped.
+- Counts are whole numbers without separators, years have four digits, and a release has at least
+  one tagged fish.
+- A recovery id is unique across all areas and years. Two rows with one id and different details are
+  refused.
+- Two rows for one tag code, or for one area, species and week, are refused even if they agree.
+- Also refused: more fish sampled than caught, more tags than sampled fish, more recoveries of a code
+  than fish tagged with it, a recovery in a week with no catch record, and a tag whose release is of
+  another species or a later brood year.
+- Bad rows in all three files are reported together, but a file is only read as far as a broken
+  quote or a row of the wrong length. Contradictions are reported once all the rows can be read.
+- If both neighbors give a thin pool the same rate, it joins the earlier.
+- A week that is missing from the catches, or has a catch of 0, separates the weeks on either side.
+  A week with a catch of 0 is reported as 0 fish unassigned.
+- Rows are sorted by area (as text), species, year, week, hatchery and age.
+- With `--totals`, a row has the notes of every area for that species and week.
+- Halves round away from zero, and each row is rounded by itself, so printed rows may not add up to
+  the last decimal.
+- Without `--exact`, the output is made safe for a spreadsheet: a cell that could run as a formula
+  gets a `'`, a row with a minus sign may be quoted, and text that isn't ASCII gets a byte-order mark.
