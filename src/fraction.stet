@@ -46,6 +46,7 @@ pub fn product(count: Int, factors: [Fraction]) -> Fraction {
 
   var so_far = Fraction.of(count)
   for at, factor in factors {
+    // Nothing has been lost to rounding so far.
     invariant so_far.is_product(count, factors[..at])
 
     next = so_far.times(factor)

@@ -17,16 +17,15 @@ pub fn pool_weeks(weeks: [Week], min_rate: Percent) -> List<Pool> {
 
   var pools = List<Pool>(), next = 0
   while next < weeks.size {
+    // The pools so far hold just the weeks before `next`.
     invariant covers_once(pools, next) and next <= weeks.size
     invariant every done in pools { is_unbroken(weeks, done) }
-    invariant every done in pools { has_cause(weeks, done, min_rate) }
     invariant every done in pools { is_finished(weeks, done, min_rate) }
 
     var pool = Pool { start: next, end: next + 1 }
     while is_thin(weeks[pool.start..pool.end], min_rate) {
       invariant covers_once(pools, pool.start) and pool.start < pool.end <= weeks.size
       invariant is_unbroken(weeks, pool) and has_cause(weeks, pool, min_rate)
-      invariant every done in pools { is_unbroken(weeks, done) }
       invariant every done in pools { has_cause(weeks, done, min_rate) }
       invariant every done in pools { is_finished(weeks, done, min_rate) }
 
