@@ -66,6 +66,28 @@ test "--totals adds up the areas before it rounds, and keeps unknown catch apart
   })
 }
 
+test "--totals follows --exact and --min-rate" with scenarios {
+  with_tool(() => {
+    expect run_command("r c t --totals --exact --min-rate 30").stdout.lines() == [
+      "species,year,week,result,hatchery,age,fish,notes",
+      "coho,2026,1,hatchery,Cedar,3,80/3,thin",
+      "coho,2026,1,unassigned,,,820/3,thin",
+      "coho,2026,2,hatchery,Cedar,3,80/9,thin",
+      "coho,2026,2,unassigned,,,820/9,thin",
+      "coho,2026,3,unknown,,,70,not_sampled",
+    ]
+  })
+}
+
+test "a week is thin under 20% unless --min-rate says otherwise" with scenarios {
+  with_tool(() => {
+    write_file("c", catches_file(["7,coho,2026,1,1000,199", "7,coho,2026,3,1000,200"]))
+    write_file("t", recoveries_file([]))
+    expect run_command("r c t --totals").stdout.lines()[1..]
+      == ["coho,2026,1,unassigned,,,1000.00,thin", "coho,2026,3,unassigned,,,1000.00,"]
+  })
+}
+
 test "doubtful weeks have notes" with scenarios {
   with_tool(() => {
     write_file("c", catches_file(["7,coho,2026,1,100,1", "8,coho,2026,1,10,5"]))

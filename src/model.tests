@@ -4,7 +4,7 @@ import csv
 import ./expansion
 import ./linking
 import ./records
-import ./report
+import ./report { Style }
 import ./samples { catches_file, recoveries_file, releases_file }
 
 table Code | hatchery: Str | brood_year: Int | tagged: Int | untagged: Int {
@@ -15,7 +15,17 @@ table Code | hatchery: Str | brood_year: Int | tagged: Int | untagged: Int {
 }
 
 // How a week differs from the one before. Three cases mean "adjacent", so that runs are long.
-type Step = next | next_too | next_again | skip_week | new_area | new_species | new_year
+// `start_over` goes back to the first week in a new area, so that the totals have areas to add up.
+type Step =
+  | next
+  | next_too
+  | next_again
+  | skip_week
+  | new_area
+  | new_species
+  | new_year
+  | start_over
+
 type Few = Int where 0 <= it <= 12
 type Tags = List<Code?> where it.size <= 4
 data Plan { step: Step, tags: Tags, other_sampled: Few, unsampled_tens: Few }
@@ -24,20 +34,22 @@ type MinRate = Int where 0 <= it <= 100
 
 data Week { area: Int, species: Int, year: Int, number: Int, caught: Int, sampled: Int, tags: Tags }
 
-// The weeks come out in the order of the report.
+// The weeks come out in the order of the report. Areas and weeks pass from one digit to two, since
+// areas sort as text and weeks as numbers.
 fn weeks_of(plans: Plans) -> List<Week> {
-  var weeks = List<Week>(), area = 0, species = 0, year = 2026, number = 0
+  var weeks = List<Week>(), area = 8, species = 0, year = 2026, number = 8
   for plan in plans {
     number += if plan.step is :skip_week { 2 } else { 1 }
     if plan.step is :new_area { area += 1 }
     if plan.step is :new_species { species += 1 }
     if plan.step is :new_year { year += 1 }
+    if plan.step is :start_over { (area, species, year, number) = (area + 1, 0, 2026, 9) }
     sampled = plan.tags.size + plan.other_sampled
     caught = sampled + 10 * plan.unsampled_tens
     weeks.push(Week { area, species, year, number, caught, sampled, tags: plan.tags })
   }
 
-  weeks
+  weeks.sorted_by(week => "{week.area}")
 }
 
 fn Week.key(self) -> Text { "{@area},{@species},{@year},{@number}" }
@@ -122,46 +134,158 @@ fn ratio(top: Int, bottom: Int) -> Ratio {
 
 fn Ratio.plus(self, top: Int, bottom: Int) -> Ratio {
   other = ratio(top, bottom)
-  ratio(@top * other.bottom + other.top * @bottom, @bottom * other.bottom)
+  common = @bottom / @bottom.gcd(other.bottom) * other.bottom
+  ratio(@top * (common / @bottom) + other.top * (common / other.bottom), common)
 }
 
-fn Ratio.shown(self) -> Text {
-  if @bottom == 1 { "{@top}" } else { "{@top}/{@bottom}" }
-}
-
-// Returns each row's first eight cells, which end with its fish.
-fn model_rows(week: Week, pool: [Week]) -> List<Text> {
-  found = pool.flat_map(member => member.tags)
-  codes = found.filter_map(tag => tag)
-  if (week.caught > 0 and week.sampled == 0) or (found.size > 0 and codes.size == 0) {
-    return ["{week.key()},unknown,,,{week.caught}"]
+fn Ratio.shown(self, style: Style, places: Size) -> Text {
+  if style is :fractions {
+    return if @bottom == 1 { "{@top}" } else { "{@top}/{@bottom}" }
   }
 
-  var by_origin = Map<(Text, Int), Ratio>(), rest = ratio(week.caught, 1)
+  scale = 10.pow(places)
+  units = (2 * @top.abs() * scale + @bottom) / (2 * @bottom)
+  "{if @top < 0 { "-" } else { "" }}{units / scale}.{(units % scale).zero_pad(places)}"
+}
+
+// One row of the report by area. `source` is its result, hatchery and age, and `factors` are the
+// cells from week_tags on.
+data Row { week: Week, pool: List<Week>, source: Text, fish: Ratio, factors: Text = ",,,,,," }
+
+fn Code.source(self, week: Week) -> Text { "hatchery,{@hatchery},{week.year - @brood_year}" }
+fn Code.factor(self) -> Ratio { ratio(@tagged + @untagged, @tagged) }
+
+fn found_in(pool: [Week]) -> Int { pool.sum(week => week.tags.size) }
+fn codes_in(pool: [Week]) -> List<Code> { pool.flat_map(week => week.tags.filter_map(tag => tag)) }
+
+fn model_rows(week: Week, pool: [Week], style: Style) -> List<Row> {
+  codes = codes_in(pool)
+  if (week.caught > 0 and week.sampled == 0) or (found_in(pool) > 0 and codes.size == 0) {
+    return [Row { week, pool, source: "unknown,,", fish: ratio(week.caught, 1) }]
+  }
+
+  var by_source = Map<Text, Ratio>(), rest = ratio(week.caught, 1)
   for code in codes {
-    top = week.caught * found.size * (code.tagged + code.untagged)
+    top = week.caught * found_in(pool) * (code.tagged + code.untagged)
     bottom = sampled_in(pool) * codes.size * code.tagged
-    edit fish = by_origin.get_or_insert((code.hatchery, week.year - code.brood_year), ratio(0, 1))
+    edit fish = by_source.get_or_insert(code.source(week), ratio(0, 1))
     fish = fish.plus(top, bottom)
     rest = rest.plus(-top, bottom)
   }
 
-  origins = by_origin.keys().sorted()
-  origins.map(origin => "{week.key()},hatchery,{origin.0},{origin.1},{by_origin[origin].shown()}")
-    + ["{week.key()},unassigned,,,{rest.shown()}"]
+  estimates = by_source.keys().sorted().map(source => {
+    Row { week, pool, source, fish: by_source[source], factors: factors(week, pool, source, style) }
+  })
+
+  estimates + [Row { week, pool, source: "unassigned,,", fish: rest }]
+}
+
+fn factors(week: Week, pool: [Week], source: Str, style: Style) -> Text {
+  codes = codes_in(pool).filter(code => code.source(week) == source)
+  week_tags = codes_in([week]).count(code => code.source(week) == source)
+  var mean = ratio(0, 1)
+  for code in codes {
+    mean = mean.plus(code.factor().top, code.factor().bottom * codes.size)
+  }
+
+  ratios = [
+    ratio(caught_in(pool), sampled_in(pool)),
+    ratio(found_in(pool), codes_in(pool).size),
+    mean,
+    ratio(week.caught, caught_in(pool)),
+  ]
+  listed = Code.all.filter(code => codes.has(code)).map(code => {
+    tags = codes.count(other => other == code)
+    "{code.name}{week.species} ({tags} x {code.factor().shown(style, 4)})"
+  })
+
+  shown = ratios.map(factor => factor.shown(style, 4))
+  "{week_tags},{codes.size},{shown.join(",")},{listed.join(" ")}"
+}
+
+// Returns the notes that apply to any of the rows.
+fn notes(rows: [Row], min_rate: Int) -> Text {
+  sampled = rows.filter(row => row.week.sampled > 0)
+  var names = List<Text>()
+  if rows.any(row => row.week.sampled == 0 and row.week.caught > 0) { names.push("not_sampled") }
+  if sampled.any(row => row.source == "unknown,,") { names.push("no_tag_read") }
+  if sampled.any(row => 100 * sampled_in(row.pool) < min_rate * caught_in(row.pool)) {
+    names.push("thin")
+  }
+
+  if rows.any(row => row.fish.top < 0) { names.push("over_catch") }
+  names.join(" ")
+}
+
+fn model_season(weeks: [Week], min_rate: Int, style: Style) -> List<Row> {
+  model_pools(weeks, min_rate)
+    .flat_map(pool => pool.flat_map(week => model_rows(week, pool, style)))
+}
+
+fn model_by_area(weeks: [Week], min_rate: Int, style: Style) -> List<Text> {
+  rows = model_season(weeks, min_rate, style)
+  rows.map(row => {
+    Row { week, pool, source, fish, .. } = row
+    week_notes = notes(rows.filter(other => other.week == week), min_rate)
+    "{week.key()},{source},{fish.shown(style, 2)},{week_notes},{week.caught},"
+      + "{pool[0].number},{pool[pool.size - 1].number},{caught_in(pool)},{sampled_in(pool)},"
+      + "{found_in(pool)},{codes_in(pool).size},{row.factors}"
+  })
+}
+
+fn Row.time(self) -> (Int, Int, Int) { (@week.species, @week.year, @week.number) }
+
+// Every age here has one digit, so the sources sort as text.
+fn model_totals(weeks: [Week], min_rate: Int, style: Style) -> List<Text> {
+  rows = model_season(weeks, min_rate, style)
+  Set.of(rows.map(row => (row.time(), row.source))).keys().sorted().map(((time, source)) => {
+    areas = rows.filter(row => row.time() == time)
+    var fish = ratio(0, 1)
+    for row in areas {
+      if row.source == source { fish = fish.plus(row.fish.top, row.fish.bottom) }
+    }
+
+    "{time.0},{time.1},{time.2},{source},{fish.shown(style, 2)},{notes(areas, min_rate)}"
+  })
+}
+
+fn results_of(files: [Text], min_rate: MinRate) -> List<expansion.WeekResult> {
+  expansion.expand(linking.link(records.parse(files[0], files[1], files[2])).weeks, min_rate)
 }
 
 fn exact_report(files: [Text], min_rate: MinRate) -> Text {
-  season = linking.link(records.parse(files[0], files[1], files[2]))
-  report.by_area(expansion.expand(season.weeks, min_rate), :fractions)
+  report.by_area(results_of(files, min_rate), :fractions)
 }
 
-test "the estimates match a simple model" (plans: Plans, min_rate: MinRate) {
+// Returns the rows below the header, without any quotes.
+fn body_of(text: Str) -> List<Text> { csv.rows(text, ',')[1..].map(row => row.join(",")) }
+
+fn expect_same_as_model(plans: Plans, min_rate: MinRate) {
   weeks = weeks_of(plans)
-  expected =
-    model_pools(weeks, min_rate).flat_map(pool => pool.flat_map(week => model_rows(week, pool)))
-  rows = csv.rows(exact_report(files_of(weeks), min_rate), ',')
-  expect rows[1..].map(row => row[..8].join(",")) == expected
+  results = results_of(files_of(weeks), min_rate)
+  for style in Style.all {
+    expect body_of(report.by_area(results, style)) == model_by_area(weeks, min_rate, style)
+    expect body_of(report.totals(results, style)) == model_totals(weeks, min_rate, style)
+  }
+}
+
+test "every cell of both reports matches a simple model" (plans: Plans, min_rate: MinRate) {
+  expect_same_as_model(plans, min_rate)
+}
+
+// Generated seasons seldom put two given kinds of week together.
+test "each two kinds of week match the model, as neighbors and in one total" {
+  kinds = [
+    Plan { step: :next, tags: [], other_sampled: 0, unsampled_tens: 0 },  // no catch
+    Plan { step: :next, tags: [], other_sampled: 0, unsampled_tens: 3 },  // not sampled
+    Plan { step: :next, tags: [], other_sampled: 9, unsampled_tens: 1 },  // no tags
+    Plan { step: :next, tags: [none], other_sampled: 4, unsampled_tens: 2 },  // none read, at 20%
+    Plan { step: :next, tags: [Code.b, Code.a], other_sampled: 5, unsampled_tens: 3 },  // thin
+    Plan { step: :next, tags: [Code.d, none], other_sampled: 0, unsampled_tens: 0 },  // over catch
+    Plan { step: :next, tags: [Code.d, Code.c, Code.d], other_sampled: 12, unsampled_tens: 1 },
+  ]
+  second = Plan { ..each(kinds), step: each(Step.next, Step.start_over) }
+  expect_same_as_model([each(kinds), second], 20)
 }
 
 fn cell_of(reader: csv.Reader, column: Str) -> Ratio {
