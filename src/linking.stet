@@ -14,6 +14,17 @@ pub data Season { weeks: List<Week>, repeats: List<Recovery> }
 
 // Returns the weeks in order of area, species and time.
 pub fn link(records: Records) -> Season {
+  // There's one week for each catch record, with that record's counts, and the weeks are in order.
+  claim if succeeds {
+    is_in_order(result.weeks) and result.weeks.size == records.catches.size
+  }
+
+  claim if succeeds {
+    every record in records.catches {
+      any week in result.weeks { is_week_of(week, record) }
+    }
+  }
+
   // Each recovered tag is in exactly one week, however often it was entered, and no other tag is.
   claim if succeeds {
     every id: Text {
@@ -32,6 +43,8 @@ pub fn link(records: Records) -> Season {
       }
     }
 
+    invariant if problems.is_empty() { has_catches(tally.weeks, records.catches) }
+
     is_new = tally.enter(recovery, releases) catch mistake {
       problems.push(Problem { file: :recoveries, line: recovery.line, message: mistake.message })
       continue
@@ -45,8 +58,26 @@ pub fn link(records: Records) -> Season {
   Season { weeks: tally.weeks.values().sorted_by(week => week.stratum), repeats }
 }
 
+// Whether the weeks are sorted by area, species, year and number, and none comes twice.
+pub spec fn is_in_order(weeks: [Week]) -> Bool {
+  every later in 0..weeks.size {
+    every earlier in 0..later { weeks[earlier].stratum < weeks[later].stratum }
+  }
+}
+
+spec fn is_week_of(week: Week, record: Catch) -> Bool {
+  week.stratum == record.stratum and week.caught == record.caught and week.sampled == record.sampled
+}
+
+spec fn has_catches(weeks: Map<Stratum, Week>, catches: [Catch]) -> Bool {
+  weeks.size == catches.size and every record in catches {
+    weeks.get(record.stratum) is some(week) and is_week_of(week, record)
+  }
+}
+
 // The weeks so far, and the recoveries in them, by id.
 type Tally { weeks: Map<Stratum, Week>, counted: Map<Text, Recovery> }
+  claim every stratum, week in @weeks { week.stratum == stratum }
   claim every id: Text {
     times_counted(@weeks.values(), id) == if @counted.has(id) { 1 } else { 0 }
   }
@@ -101,9 +132,14 @@ fn releases_by_code(
 
 fn weeks_without_tags(catches: [Catch], edit problems: List<Problem>) -> Map<Stratum, Week> {
   claim every _, week in result { week.tags.is_empty() }
+  claim every stratum, week in result { week.stratum == stratum }
+  claim if problems.is_empty() { has_catches(result, catches) }
 
   var weeks = Map<Stratum, Week>(), lines = Map<Stratum, Int>()
-  for Catch { line, stratum, caught, sampled } in catches {
+  for at, Catch { line, stratum, caught, sampled } in catches {
+    invariant every key: Stratum { lines.has(key) == weeks.has(key) }
+    invariant if problems.is_empty() { has_catches(weeks, catches[..at]) }
+
     if lines.put(stratum, line) is some(earlier) {
       problems.push(Problem {
         file: :catches,
