@@ -50,6 +50,8 @@ pub fn WeekResult.estimates(self) -> [Estimate] {
 }
 
 pub fn expand(weeks: [Week], min_rate: Percent) -> List<WeekResult> {
+  proved require linking.is_in_order(weeks)
+
   // Every week has its result, and catch that nobody sampled is unknown.
   claim result.size == weeks.size
   claim every at, week in weeks { is_result_for(result[at], week) }

@@ -10,10 +10,14 @@ pub data Pool { start: Size, end: Size }
 // Goes through the weeks in order. While the newest pool is thin, it takes in the pool before it or
 // the week after it, whichever gives it the higher sampling rate.
 pub fn pool_weeks(weeks: [Week], min_rate: Percent) -> List<Pool> {
+  proved require linking.is_in_order(weeks)
   claim covers_once(result, weeks.size)
   claim every pool in result { is_unbroken(weeks, pool) }
   claim every pool in result { has_cause(weeks, pool, min_rate) }
   claim every pool in result { is_finished(weeks, pool, min_rate) }
+  claim every pool in result {
+    if is_under_rate(weeks[pool.start..pool.end], min_rate) { has_every_neighbor(weeks, pool) }
+  }
 
   var pools = List<Pool>(), next = 0
   while next < weeks.size {
@@ -43,6 +47,12 @@ pub fn pool_weeks(weeks: [Week], min_rate: Percent) -> List<Pool> {
 
     pools.push(pool)
     next = pool.end
+  }
+
+  prove every pool in pools {
+    if is_under_rate(weeks[pool.start..pool.end], min_rate) { has_every_neighbor(weeks, pool) }
+  } by {
+    no_neighbor_elsewhere(weeks, pool)
   }
 
   pools
@@ -81,11 +91,13 @@ pub spec fn covers_once(pools: [Pool], count: Int) -> Bool {
     and (every at in 1..pools.size { pools[at].start == pools[at - 1].end })
 }
 
-// Whether the week at `at` and the one before it are adjacent, in one fishery, and both sampled.
+// Whether the week at `at` could share a pool with the one before it in the list.
 pub spec fn is_joint(weeks: [Week], at: Int) -> Bool {
-  if not 0 < at < weeks.size { return false }
-  before = weeks[at - 1]
-  after = weeks[at]
+  0 < at < weeks.size and are_neighbors(weeks[at - 1], weeks[at])
+}
+
+// Whether two weeks are adjacent, in one fishery, and both sampled.
+pub spec fn are_neighbors(before: Week, after: Week) -> Bool {
   before.stratum.area == after.stratum.area
     and before.stratum.species == after.stratum.species
     and before.stratum.year == after.stratum.year
@@ -114,6 +126,44 @@ pub spec fn is_finished(weeks: [Week], pool: Pool, min_rate: Int) -> Bool {
     } else {
       true
     }
+}
+
+// Whether the pool holds every neighbor of each of its weeks, wherever that is in the list.
+pub spec fn has_every_neighbor(weeks: [Week], pool: Pool) -> Bool {
+  every first, before in weeks {
+    every second, after in weeks {
+      if are_neighbors(before, after) {
+        (pool.start <= first < pool.end) == (pool.start <= second < pool.end)
+      }
+    }
+  }
+}
+
+proof fn no_neighbor_elsewhere(weeks: [Week], pool: Pool) {
+  require linking.is_in_order(weeks)
+  require not is_joint(weeks, pool.start) and not is_joint(weeks, pool.end)
+  claim has_every_neighbor(weeks, pool)
+
+  prove every first in 0..weeks.size {
+    every second in 0..weeks.size {
+      if are_neighbors(weeks[first], weeks[second]) { second == first + 1 }
+    }
+  } by {
+    neighbors_are_side_by_side(weeks, first, second)
+  }
+}
+
+// No week sorts between two adjacent weeks.
+proof fn neighbors_are_side_by_side(weeks: [Week], first: Int, second: Int) {
+  require linking.is_in_order(weeks), 0 <= first < weeks.size, 0 <= second < weeks.size
+  require are_neighbors(weeks[first], weeks[second])
+  claim second == first + 1
+
+  prove first < second
+
+  if first + 1 < second {
+    prove weeks[first].stratum < weeks[first + 1].stratum < weeks[second].stratum
+  }
 }
 
 pub spec fn is_under_rate(weeks: [Week], min_rate: Int) -> Bool {
