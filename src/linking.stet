@@ -32,6 +32,17 @@ pub fn link(records: Records) -> Season {
     }
   }
 
+  // That week is the one that its recovery names, and it has the release with its code.
+  claim if succeeds {
+    every week in result.weeks {
+      every tag in week.tags {
+        every recovery in records.recoveries {
+          if recovery.id == tag.id { is_linked(recovery, week.stratum, tag, records.releases) }
+        }
+      }
+    }
+  }
+
   var problems = List<Problem>()
   releases = releases_by_code(records.releases, edit problems)
   var tally = Tally { weeks: weeks_without_tags(records.catches, edit problems), counted: Map() }
@@ -44,6 +55,13 @@ pub fn link(records: Records) -> Season {
     }
 
     invariant if problems.is_empty() { has_catches(tally.weeks, records.catches) }
+    invariant if problems.is_empty() {
+      every done in records.recoveries[..at] {
+        tally.counted.get(done.id) is some(first) and have_same_details(first, done)
+      }
+    }
+
+    invariant tally.has_links(records.releases)
 
     is_new = tally.enter(recovery, releases) catch mistake {
       problems.push(Problem { file: :recoveries, line: recovery.line, message: mistake.message })
@@ -72,6 +90,26 @@ spec fn is_week_of(week: Week, record: Catch) -> Bool {
 spec fn has_catches(weeks: Map<Stratum, Week>, catches: [Catch]) -> Bool {
   weeks.size == catches.size and every record in catches {
     weeks.get(record.stratum) is some(week) and is_week_of(week, record)
+  }
+}
+
+// Whether `tag`, in the week of `stratum`, is what `recovery` says was found.
+spec fn is_linked(recovery: Recovery, stratum: Stratum, tag: Tag, releases: [Release]) -> Bool {
+  recovery.stratum == stratum and match tag.release {
+    some(release) => recovery.tag_code == release.tag_code and releases.has(release.value)
+    none => recovery.tag_code is none
+  }
+}
+
+spec fn have_same_details(first: Recovery, second: Recovery) -> Bool {
+  first.stratum == second.stratum and first.tag_code == second.tag_code
+}
+
+spec fn Tally.has_links(self, releases: [Release]) -> Bool {
+  every stratum, week in @weeks {
+    every tag in week.tags {
+      @counted.get(tag.id) is some(recovery) and is_linked(recovery, stratum, tag, releases)
+    }
   }
 }
 
@@ -119,6 +157,8 @@ fn releases_by_code(
   releases: [Release],
   edit problems: List<Problem>,
 ) -> Map<Text, Frozen<Release>> {
+  claim every code, release in result { release.tag_code == code and releases.has(release.value) }
+
   var by_code = Map<Text, Frozen<Release>>()
   for release in releases {
     if by_code.put(release.tag_code, Frozen.of(release)) is some(earlier) {
