@@ -143,27 +143,6 @@ proof fn no_neighbor_elsewhere(weeks: [Week], pool: Pool) {
   require linking.is_in_order(weeks)
   require not is_joint(weeks, pool.start) and not is_joint(weeks, pool.end)
   claim has_every_neighbor(weeks, pool)
-
-  prove every first in 0..weeks.size {
-    every second in 0..weeks.size {
-      if are_neighbors(weeks[first], weeks[second]) { second == first + 1 }
-    }
-  } by {
-    neighbors_are_side_by_side(weeks, first, second)
-  }
-}
-
-// No week sorts between two adjacent weeks.
-proof fn neighbors_are_side_by_side(weeks: [Week], first: Int, second: Int) {
-  require linking.is_in_order(weeks), 0 <= first < weeks.size, 0 <= second < weeks.size
-  require are_neighbors(weeks[first], weeks[second])
-  claim second == first + 1
-
-  prove first < second
-
-  if first + 1 < second {
-    prove weeks[first].stratum < weeks[first + 1].stratum < weeks[second].stratum
-  }
 }
 
 pub spec fn is_under_rate(weeks: [Week], min_rate: Int) -> Bool {
