@@ -1,7 +1,9 @@
 // Scales each pool's tags up to the fish that they stand for, and shares those among its weeks.
+part proofs/expansion
+
 import ./fraction { Fraction }
 import ./linking { Week }
-import ./pooling { Percent }
+import ./pooling { Percent, Pool }
 import ./records { Count, Release, Stratum, WeekNumber }
 
 // What a pool's weeks come to together.
@@ -56,12 +58,20 @@ pub fn expand(weeks: [Week], min_rate: Percent) -> List<WeekResult> {
   claim result.size == weeks.size
   claim every at, week in weeks { is_result_for(result[at], week) }
 
+  // Each week is expanded from its own pool's sample.
+  claim every pool in pooling.pool_weeks(weeks, min_rate) {
+    is_expanded(result, weeks, pool, min_rate)
+  }
+
   var results = List<WeekResult>()
   pools = pooling.pool_weeks(weeks, min_rate)
   for done, pool in pools {
     invariant results.size == if done == 0 { 0 } else { pools[done - 1].end }
     invariant results.size <= weeks.size
       and every at, found in results { is_result_for(found, weeks[at]) }
+    invariant every pool_done in pools[..done] {
+      pool_done.end <= results.size and is_expanded(results, weeks, pool_done, min_rate)
+    }
 
     results.append(expand_pool(weeks[pool.start..pool.end], min_rate))
   }
@@ -79,6 +89,7 @@ fn expand_pool(weeks: [Week], min_rate: Percent) -> List<WeekResult> {
   require not weeks.is_empty()
   claim result.size == weeks.size
   claim every at, week in weeks { is_result_for(result[at], week) }
+  claim every at, week in weeks { is_expansion_of(result[at], week, weeks, min_rate) }
 
   releases = weeks.flat_map(week => week.tags.filter_map(tag => tag.release))
   sample = Sample {
@@ -90,6 +101,9 @@ fn expand_pool(weeks: [Week], min_rate: Percent) -> List<WeekResult> {
     tags_read: releases.size,
     is_thin: pooling.is_thin(weeks, min_rate),
   }
+
+  proof read_tags_are_counted(weeks)
+  prove is_sample_of(sample, weeks, min_rate)
 
   groups = groups_of(releases, weeks[0].stratum.year)
   weeks.map(week => WeekResult {
@@ -133,6 +147,7 @@ pub fn release_factor(release: Release) -> Fraction {
 
 fn outcome_of(week: Week, sample: Sample, groups: [Frozen<Group>]) -> Outcome {
   claim (result is :unknown(:not_sampled)) == (week.caught > 0 and week.sampled == 0)
+  claim is_outcome_for(result, week, sample)
 
   if week.caught > 0 and week.sampled == 0 { return :unknown(:not_sampled) }
 
@@ -155,15 +170,7 @@ fn outcome_of(week: Week, sample: Sample, groups: [Frozen<Group>]) -> Outcome {
 
 fn estimate(group: Frozen<Group>, sample: Sample, week_caught: Count, week_tags: Size) -> Estimate {
   claim result.group == group
-  claim result.sample_factor.equals(sample.caught, sample.sampled)
-  claim result.read_factor.equals(sample.tags_found, sample.tags_read)
-  claim result.week_share.equals(week_caught, sample.caught)
-  claim result.fish.is_product(group.tags, [
-    result.sample_factor,
-    result.read_factor,
-    group.release_factor,
-    result.week_share,
-  ])
+  claim result.week_tags == week_tags and is_scaled(result, sample, week_caught)
 
   sample_factor = Fraction.of(sample.caught, sample.sampled)
   read_factor = Fraction.of(sample.tags_found, sample.tags_read)
@@ -171,4 +178,47 @@ fn estimate(group: Frozen<Group>, sample: Sample, week_caught: Count, week_tags:
   fish =
     fraction.product(group.tags, [sample_factor, read_factor, group.release_factor, week_share])
   Estimate { group, week_tags, sample_factor, read_factor, week_share, fish }
+}
+
+pub spec fn is_expanded(results: [WeekResult], weeks: [Week], pool: Pool, min_rate: Int) -> Bool {
+  pool.start <= pool.end <= min(results.size, weeks.size) and every at in pool.start..pool.end {
+    is_expansion_of(results[at], weeks[at], weeks[pool.start..pool.end], min_rate)
+  }
+}
+
+pub spec fn is_expansion_of(found: WeekResult, week: Week, pool: [Week], min_rate: Int) -> Bool {
+  is_sample_of(found.sample, pool, min_rate) and is_outcome_for(found.outcome, week, found.sample)
+}
+
+// Whether the sample counts each of the pool's fish and tags once.
+pub spec fn is_sample_of(sample: Sample, pool: [Week], min_rate: Int) -> Bool {
+  pool.size > 0
+    and sample.first_week == pool[0].stratum.week
+    and sample.last_week == pool[pool.size - 1].stratum.week
+    and sample.caught == pool.sum(week => week.caught)
+    and sample.sampled == pool.sum(week => week.sampled)
+    and sample.tags_found == pool.sum(week => week.tags.size)
+    and sample.tags_read == pool.sum(week => week.tags.count(tag => tag.release is not none))
+    and sample.is_thin == pooling.is_under_rate(pool, min_rate)
+}
+
+// A week is estimated unless nobody sampled its catch, or none of its pool's tags could be read.
+pub spec fn is_outcome_for(outcome: Outcome, week: Week, sample: Sample) -> Bool {
+  if week.caught > 0 and week.sampled == 0 { return outcome is :unknown(:not_sampled) }
+  if sample.tags_found > 0 and sample.tags_read == 0 { return outcome is :unknown(:no_tag_read) }
+  outcome is :estimated(estimates, _)
+    and every found in estimates { is_scaled(found, sample, week.caught) }
+}
+
+// Whether an estimate's factors are those of the sample, and it's exactly its tags times them.
+pub spec fn is_scaled(found: Estimate, sample: Sample, week_caught: Int) -> Bool {
+  found.sample_factor.equals(sample.caught, sample.sampled)
+    and found.read_factor.equals(sample.tags_found, sample.tags_read)
+    and found.week_share.equals(week_caught, sample.caught)
+    and found.fish.is_product(found.group.tags, [
+      found.sample_factor,
+      found.read_factor,
+      found.group.release_factor,
+      found.week_share,
+    ])
 }
