@@ -4,7 +4,7 @@ part proofs/expansion
 import ./fraction { Fraction }
 import ./linking { Week }
 import ./pooling { Percent, Pool }
-import ./records { Count, Release, Stratum, WeekNumber }
+import ./records { Count, Release, Stratum, WeekNumber, Year }
 
 // What a pool's weeks come to together.
 pub data Sample {
@@ -73,6 +73,7 @@ pub fn expand(weeks: [Week], min_rate: Percent) -> List<WeekResult> {
       pool_done.end <= results.size and is_expanded(results, weeks, pool_done, min_rate)
     }
 
+    proof pool_has_one_year(weeks, pool)
     results.append(expand_pool(weeks[pool.start..pool.end], min_rate))
   }
 
@@ -87,6 +88,7 @@ pub spec fn is_result_for(found: WeekResult, week: Week) -> Bool {
 
 fn expand_pool(weeks: [Week], min_rate: Percent) -> List<WeekResult> {
   require not weeks.is_empty()
+  proved require every week in weeks { week.stratum.year == weeks[0].stratum.year }
   claim result.size == weeks.size
   claim every at, week in weeks { is_result_for(result[at], week) }
   claim every at, week in weeks { is_expansion_of(result[at], week, weeks, min_rate) }
@@ -106,6 +108,14 @@ fn expand_pool(weeks: [Week], min_rate: Percent) -> List<WeekResult> {
   prove is_sample_of(sample, weeks, min_rate)
 
   groups = groups_of(releases, weeks[0].stratum.year)
+  prove every group in groups {
+    group.tags == weeks.sum(week => tags_from(week, group.origin))
+  } by {
+    tags_are_counted_by_origin(weeks, group.origin, weeks[0].stratum.year)
+  }
+
+  prove are_groups_of(groups, weeks)
+
   weeks.map(week => WeekResult {
     stratum: week.stratum,
     caught: week.caught,
@@ -114,14 +124,28 @@ fn expand_pool(weeks: [Week], min_rate: Percent) -> List<WeekResult> {
   })
 }
 
-fn origin_of(release: Release, year: Int) -> Origin {
+fn origin_of(release: Release, year: Year) -> Origin {
   Origin { hatchery: release.hatchery, age: year - release.brood_year }
 }
 
 // `releases` has an item for each tag that was read.
-fn groups_of(releases: [Frozen<Release>], year: Int) -> List<Frozen<Group>> {
+fn groups_of(releases: [Frozen<Release>], year: Year) -> List<Frozen<Group>> {
+  claim result.all_distinct(group => group.origin)
+  claim result.sum(group => group.tags) == releases.size
+  claim every group in result { is_group_in(group.value, releases, year) }
+
   var groups = List<Frozen<Group>>()
-  for origin, members in releases.group_by(release => origin_of(release.value, year)) {
+  by_origin = releases.group_by(release => origin_of(release.value, year))
+  proof sum_by_groups(releases, release => origin_of(release.value, year), by_origin, _ => 1)
+  for origin, members in by_origin {
+    invariant groups.size <= by_origin.size
+      and every at, group in groups { group.origin == by_origin.entry_list()[at].key }
+    invariant groups.sum(group => group.tags)
+      == by_origin.entry_list()[..groups.size].sum(entry => entry.value.size)
+    invariant groups.size + _rest.size() == by_origin.size
+    invariant every group in groups { is_group_in(group.value, releases, year) }
+
+    prove members.size == releases.count(release => is_from(release.value, origin, year))
     codes = members
       .group_by(release => release.tag_code)
       .map((_, same) => CodeCount { release: same[0], tags: same.size })
@@ -148,6 +172,9 @@ pub fn release_factor(release: Release) -> Fraction {
 fn outcome_of(week: Week, sample: Sample, groups: [Frozen<Group>]) -> Outcome {
   claim (result is :unknown(:not_sampled)) == (week.caught > 0 and week.sampled == 0)
   claim is_outcome_for(result, week, sample)
+  claim if result is :estimated(estimates, _) {
+    estimates.map(found => found.group) == groups and has_own_tags(estimates, week)
+  }
 
   if week.caught > 0 and week.sampled == 0 { return :unknown(:not_sampled) }
 
@@ -155,7 +182,13 @@ fn outcome_of(week: Week, sample: Sample, groups: [Frozen<Group>]) -> Outcome {
   if sample.tags_found > 0 and sample.tags_read == 0 { return :unknown(:no_tag_read) }
 
   var own_tags = Map<Origin, Int>()
-  for tag in week.tags {
+  for at, tag in week.tags {
+    invariant every origin: Origin {
+      (own_tags.get(origin) else 0) == week.tags[..at].count(
+        done => done.release is some(release) and is_from(release.value, origin, week.stratum.year)
+      )
+    }
+
     if tag.release is some(release) {
       own_tags.increment(origin_of(release.value, week.stratum.year))
     }
@@ -187,7 +220,13 @@ pub spec fn is_expanded(results: [WeekResult], weeks: [Week], pool: Pool, min_ra
 }
 
 pub spec fn is_expansion_of(found: WeekResult, week: Week, pool: [Week], min_rate: Int) -> Bool {
-  is_sample_of(found.sample, pool, min_rate) and is_outcome_for(found.outcome, week, found.sample)
+  is_sample_of(found.sample, pool, min_rate)
+    and is_outcome_for(found.outcome, week, found.sample)
+    and if found.outcome is :estimated(estimates, _) {
+      are_groups_of(estimates.map(one => one.group), pool) and has_own_tags(estimates, week)
+    } else {
+      true
+    }
 }
 
 // Whether the sample counts each of the pool's fish and tags once.
@@ -198,7 +237,7 @@ pub spec fn is_sample_of(sample: Sample, pool: [Week], min_rate: Int) -> Bool {
     and sample.caught == pool.sum(week => week.caught)
     and sample.sampled == pool.sum(week => week.sampled)
     and sample.tags_found == pool.sum(week => week.tags.size)
-    and sample.tags_read == pool.sum(week => week.tags.count(tag => tag.release is not none))
+    and sample.tags_read == pool.sum(week => tags_read(week))
     and sample.is_thin == pooling.is_under_rate(pool, min_rate)
 }
 
@@ -221,4 +260,29 @@ pub spec fn is_scaled(found: Estimate, sample: Sample, week_caught: Int) -> Bool
       found.group.release_factor,
       found.week_share,
     ])
+}
+
+// Whether each tag that was read in the pool is in the one group for its hatchery and age.
+pub spec fn are_groups_of(groups: [Frozen<Group>], pool: [Week]) -> Bool {
+  groups.all_distinct(group => group.origin)
+    and groups.sum(group => group.tags) == pool.sum(week => tags_read(week))
+    and every group in groups {
+      group.tags > 0 and group.tags == pool.sum(week => tags_from(week, group.origin))
+    }
+}
+
+pub spec fn has_own_tags(estimates: [Estimate], week: Week) -> Bool {
+  every found in estimates { found.week_tags == tags_from(week, found.group.origin) }
+}
+
+pub spec fn tags_read(week: Week) -> Int { week.tags.count(tag => tag.release is not none) }
+
+pub spec fn tags_from(week: Week, origin: Origin) -> Int {
+  week.tags.count(
+    tag => tag.release is some(release) and is_from(release.value, origin, week.stratum.year)
+  )
+}
+
+pub spec fn is_from(release: Release, origin: Origin, year: Int) -> Bool {
+  release.hatchery == origin.hatchery and release.brood_year + origin.age == year
 }
