@@ -58,6 +58,9 @@ pub fn expand(weeks: [Week], min_rate: Percent) -> List<WeekResult> {
   claim result.size == weeks.size
   claim every at, week in weeks { is_result_for(result[at], week) }
 
+  // A week's estimates and its unassigned fish add up to its catch.
+  claim every found in result { adds_up(found.outcome, found.caught) }
+
   // Each week is expanded from its own pool's sample.
   claim every pool in pooling.pool_weeks(weeks, min_rate) {
     is_expanded(result, weeks, pool, min_rate)
@@ -69,6 +72,7 @@ pub fn expand(weeks: [Week], min_rate: Percent) -> List<WeekResult> {
     invariant results.size == if done == 0 { 0 } else { pools[done - 1].end }
     invariant results.size <= weeks.size
       and every at, found in results { is_result_for(found, weeks[at]) }
+    invariant every found in results { adds_up(found.outcome, found.caught) }
     invariant every pool_done in pools[..done] {
       pool_done.end <= results.size and is_expanded(results, weeks, pool_done, min_rate)
     }
@@ -92,6 +96,7 @@ fn expand_pool(weeks: [Week], min_rate: Percent) -> List<WeekResult> {
   claim result.size == weeks.size
   claim every at, week in weeks { is_result_for(result[at], week) }
   claim every at, week in weeks { is_expansion_of(result[at], week, weeks, min_rate) }
+  claim every found in result { adds_up(found.outcome, found.caught) }
 
   releases = weeks.flat_map(week => week.tags.filter_map(tag => tag.release))
   sample = Sample {
@@ -171,7 +176,7 @@ pub fn release_factor(release: Release) -> Fraction {
 
 fn outcome_of(week: Week, sample: Sample, groups: [Frozen<Group>]) -> Outcome {
   claim (result is :unknown(:not_sampled)) == (week.caught > 0 and week.sampled == 0)
-  claim is_outcome_for(result, week, sample)
+  claim is_outcome_for(result, week, sample) and adds_up(result, week.caught)
   claim if result is :estimated(estimates, _) {
     estimates.map(found => found.group) == groups and has_own_tags(estimates, week)
   }
@@ -196,9 +201,7 @@ fn outcome_of(week: Week, sample: Sample, groups: [Frozen<Group>]) -> Outcome {
 
   estimates =
     groups.map(group => estimate(group, sample, week.caught, own_tags.get(group.origin) else 0))
-  var unassigned = Fraction.of(week.caught)
-  for Estimate { fish, .. } in estimates { unassigned = unassigned.minus(fish) }
-  :estimated(estimates, unassigned)
+  :estimated(estimates, fraction.remainder(week.caught, estimates.map(found => found.fish)))
 }
 
 fn estimate(group: Frozen<Group>, sample: Sample, week_caught: Count, week_tags: Size) -> Estimate {
@@ -211,6 +214,11 @@ fn estimate(group: Frozen<Group>, sample: Sample, week_caught: Count, week_tags:
   fish =
     fraction.product(group.tags, [sample_factor, read_factor, group.release_factor, week_share])
   Estimate { group, week_tags, sample_factor, read_factor, week_share, fish }
+}
+
+pub spec fn adds_up(outcome: Outcome, caught: Int) -> Bool {
+  :estimated(estimates, unassigned) = outcome else return true
+  unassigned.completes(estimates.map(found => found.fish), caught)
 }
 
 pub spec fn is_expanded(results: [WeekResult], weeks: [Week], pool: Pool, min_rate: Int) -> Bool {

@@ -77,6 +77,63 @@ proof fn product_grows(so_far: Fraction, factor: Fraction, next: Fraction, top: 
   claim next.equals(top * factor.top(), bottom * factor.bottom())
 }
 
+// A number in a claim. It's top / bottom, which needn't be in lowest terms.
+pub spec data Ratio { top: Int, bottom: Int }
+
+pub spec fn Fraction.ratio(self) -> Ratio { Ratio { top: @top(), bottom: @bottom() } }
+
+pub spec fn sum_of(terms: [Ratio]) -> Ratio {
+  claim if terms.all(term => term.bottom > 0) { result.bottom > 0 }
+
+  last = terms.last() else return Ratio { top: 0, bottom: 1 }
+  earlier = sum_of(terms[..terms.size - 1])
+  Ratio {
+    top: earlier.top * last.bottom + last.top * earlier.bottom,
+    bottom: earlier.bottom * last.bottom,
+  }
+}
+
+// Returns what's left of `whole` once all of the parts are taken from it.
+pub fn remainder(whole: Int, parts: [Fraction]) -> Fraction {
+  claim result.completes(parts, whole)
+
+  var left = Fraction.of(whole)
+  for at, share in parts {
+    invariant left.completes(parts[..at], whole)
+
+    next = left.minus(share)
+    proof remainder_shrinks(left, share, next, sum_of(parts[..at].map(done => done.ratio())), whole)
+    left = next
+  }
+
+  left
+}
+
+// Whether this and the parts add up to exactly `whole`.
+pub spec fn Fraction.completes(self, parts: [Fraction], whole: Int) -> Bool {
+  taken = sum_of(parts.map(share => share.ratio()))
+  taken.top * @bottom() + @top() * taken.bottom == whole * taken.bottom * @bottom()
+}
+
+proof fn remainder_shrinks(
+  left: Fraction,
+  share: Fraction,
+  next: Fraction,
+  taken: Ratio,
+  whole: Int,
+) {
+  require left.equals(whole * taken.bottom - taken.top, taken.bottom)
+  require next.equals(
+    left.top() * share.bottom() - share.top() * left.bottom(),
+    left.bottom() * share.bottom(),
+  )
+  claim next.equals(
+    whole * taken.bottom * share.bottom()
+      - (taken.top * share.bottom() + share.top() * taken.bottom),
+    taken.bottom * share.bottom(),
+  )
+}
+
 pub fn Fraction.is_less_than(self, other: Fraction) -> Bool {
   claim result == (@top() * other.bottom() < other.top() * @bottom())
 

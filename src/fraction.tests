@@ -9,6 +9,12 @@ test "fractions are kept in lowest terms" {
   expect Fraction.of(2, 3).times(Fraction.of(9, 4)).exact_text() == "3/2"
 }
 
+test "a remainder is exact, and may be negative" {
+  expect remainder(7, []).exact_text() == "7"
+  expect remainder(1, [Fraction.of(1, 3), Fraction.of(1, 2)]).exact_text() == "1/6"
+  expect remainder(1, [Fraction.of(2, 3), Fraction.of(1, 2)]).exact_text() == "-1/6"
+}
+
 test "a product may outgrow a machine word" {
   large = Fraction.of(Int.max_value())
   expect large.times(large).times(large).exact_text()

@@ -74,6 +74,13 @@ fn add_to(edit sums: Map<Source, Fraction>, source: Source, fish: Fraction) {
 
 // Returns the part of a week's catch that isn't credited to a hatchery.
 fn rest_of(week: WeekResult) -> (Source, Fraction) {
+  // With this row, the week's rows add up to its catch. For an unknown week, it's the only row.
+  claim if expansion.adds_up(week.outcome, week.caught) {
+    result.1.completes(week.estimates().map(estimate => estimate.fish), week.caught)
+  }
+
+  claim result.0 == if week.outcome is :unknown(_) { Source.unknown } else { Source.unassigned }
+
   match week.outcome {
     :unknown(_) => (:unknown, Fraction.of(week.caught))
     :estimated(_, unassigned) => (:unassigned, unassigned)
