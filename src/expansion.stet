@@ -1,7 +1,7 @@
 // Scales each pool's tags up to the fish that they stand for, and shares those among its weeks.
 part proofs/expansion
 
-import ./fraction { Fraction }
+import ./fraction { Fraction, Ratio }
 import ./linking { Week }
 import ./pooling { Percent, Pool }
 import ./records { Count, Release, Stratum, WeekNumber, Year }
@@ -155,16 +155,41 @@ fn groups_of(releases: [Frozen<Release>], year: Year) -> List<Frozen<Group>> {
       .group_by(release => release.tag_code)
       .map((_, same) => CodeCount { release: same[0], tags: same.size })
       .sorted_by(code => code.release.tag_code[..])
-    var total = Fraction.of(0)
-    for code in codes {
-      total = total.plus(release_factor(code.release.value).times(Fraction.of(code.tags)))
-    }
-
-    mean = total.times(Fraction.of(1, members.size))
+    mean = mean_factor(codes, members.size)
     groups.push(Frozen.of(Group { origin, codes, tags: members.size, release_factor: mean }))
   }
 
   groups.sorted_by(group => group.origin)
+}
+
+fn mean_factor(codes: [CodeCount], tags: Size) -> Fraction {
+  claim is_mean_factor(result, codes, tags)
+
+  var total = Fraction.of(0)
+  for at, code in codes {
+    spec earlier = codes[..at].map(done => fish_for(done))
+
+    invariant total.is_ratio(fraction.sum_of(earlier))
+
+    factor = release_factor(code.release.value)
+    count = Fraction.of(code.tags)
+    fish = factor.times(count)
+    spec per_tag = Ratio {
+      top: code.release.tagged + code.release.untagged,
+      bottom: code.release.tagged,
+    }
+
+    proof fraction.ratios_multiply(factor, count, fish, per_tag, code.tags, 1)
+    next = total.plus(fish)
+    proof fraction.sum_grows(total, fish, next, earlier, fish_for(code))
+    total = next
+  }
+
+  share = Fraction.of(1, tags)
+  mean = total.times(share)
+  spec all_fish = fraction.sum_of(codes.map(code => fish_for(code)))
+  proof fraction.ratios_multiply(total, share, mean, all_fish, 1, tags)
+  mean
 }
 
 // How many of a release's fish there are for each one that has a tag.
@@ -274,6 +299,9 @@ pub spec fn is_scaled(found: Estimate, sample: Sample, week_caught: Int) -> Bool
 pub spec fn are_groups_of(groups: [Frozen<Group>], pool: [Week]) -> Bool {
   groups.all_distinct(group => group.origin)
     and groups.sum(group => group.tags) == pool.sum(week => tags_read(week))
+    and (every group in groups {
+      is_mean_factor(group.release_factor, group.codes, group.tags)
+    })
     and every group in groups {
       group.tags > 0 and group.tags == pool.sum(week => tags_from(week, group.origin))
     }
@@ -293,4 +321,18 @@ pub spec fn tags_from(week: Week, origin: Origin) -> Int {
 
 pub spec fn is_from(release: Release, origin: Origin, year: Int) -> Bool {
   release.hatchery == origin.hatchery and release.brood_year + origin.age == year
+}
+
+// Whether `mean` is the fish that the codes' tags stand for, divided by the number of tags.
+pub spec fn is_mean_factor(mean: Fraction, codes: [CodeCount], tags: Int) -> Bool {
+  fish = fraction.sum_of(codes.map(code => fish_for(code)))
+  mean.equals(fish.top, fish.bottom * tags)
+}
+
+// Each tag stands for its release's untagged fish too.
+pub spec fn fish_for(code: CodeCount) -> Ratio {
+  Ratio {
+    top: code.tags * (code.release.tagged + code.release.untagged),
+    bottom: code.release.tagged,
+  }
 }

@@ -1,5 +1,7 @@
 // Exact fractions of any size. A season's sum has a factor in its denominator for each release, so
 // it soon outgrows a machine word.
+part proofs/fraction
+
 import big { Integer }
 
 pub type Fraction { numerator: Integer, denominator: Integer }
@@ -93,6 +95,8 @@ pub spec fn sum_of(terms: [Ratio]) -> Ratio {
   }
 }
 
+pub spec fn Fraction.is_ratio(self, ratio: Ratio) -> Bool { @equals(ratio.top, ratio.bottom) }
+
 // Returns what's left of `whole` once all of the parts are taken from it.
 pub fn remainder(whole: Int, parts: [Fraction]) -> Fraction {
   claim result.completes(parts, whole)
@@ -113,25 +117,6 @@ pub fn remainder(whole: Int, parts: [Fraction]) -> Fraction {
 pub spec fn Fraction.completes(self, parts: [Fraction], whole: Int) -> Bool {
   taken = sum_of(parts.map(share => share.ratio()))
   taken.top * @bottom() + @top() * taken.bottom == whole * taken.bottom * @bottom()
-}
-
-proof fn remainder_shrinks(
-  left: Fraction,
-  share: Fraction,
-  next: Fraction,
-  taken: Ratio,
-  whole: Int,
-) {
-  require left.equals(whole * taken.bottom - taken.top, taken.bottom)
-  require next.equals(
-    left.top() * share.bottom() - share.top() * left.bottom(),
-    left.bottom() * share.bottom(),
-  )
-  claim next.equals(
-    whole * taken.bottom * share.bottom()
-      - (taken.top * share.bottom() + share.top() * taken.bottom),
-    taken.bottom * share.bottom(),
-  )
 }
 
 pub fn Fraction.is_less_than(self, other: Fraction) -> Bool {

@@ -20,6 +20,7 @@ proof fn read_tags_of_week(tags: [linking.Tag]) {
 
 spec fn is_group_in(group: Group, releases: [Frozen<Release>], year: Int) -> Bool {
   group.tags > 0
+    and is_mean_factor(group.release_factor, group.codes, group.tags)
     and group.tags == releases.count(release => is_from(release.value, group.origin, year))
 }
 
