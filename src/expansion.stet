@@ -52,7 +52,7 @@ pub fn WeekResult.estimates(self) -> [Estimate] {
 }
 
 pub fn expand(weeks: [Week], min_rate: Percent) -> List<WeekResult> {
-  proved require linking.is_in_order(weeks)
+  proved require linking.is_in_order(weeks) and linking.has_one_release_per_code(weeks)
 
   // Every week has its result, and catch that nobody sampled is unknown.
   claim result.size == weeks.size
@@ -93,6 +93,7 @@ pub spec fn is_result_for(found: WeekResult, week: Week) -> Bool {
 fn expand_pool(weeks: [Week], min_rate: Percent) -> List<WeekResult> {
   require not weeks.is_empty()
   proved require every week in weeks { week.stratum.year == weeks[0].stratum.year }
+  proved require linking.has_one_release_per_code(weeks)
   claim result.size == weeks.size
   claim every at, week in weeks { is_result_for(result[at], week) }
   claim every at, week in weeks { is_expansion_of(result[at], week, weeks, min_rate) }
@@ -112,11 +113,16 @@ fn expand_pool(weeks: [Week], min_rate: Percent) -> List<WeekResult> {
   proof read_tags_are_counted(weeks)
   prove is_sample_of(sample, weeks, min_rate)
 
+  proof releases_are_shared(weeks)
   groups = groups_of(releases, weeks[0].stratum.year)
   prove every group in groups {
     group.tags == weeks.sum(week => tags_from(week, group.origin))
   } by {
     tags_are_counted_by_origin(weeks, group.origin, weeks[0].stratum.year)
+  }
+
+  prove every group in groups { are_codes_of(group.value, weeks) } by {
+    codes_are_counted(group.value, weeks, weeks[0].stratum.year)
   }
 
   prove are_groups_of(groups, weeks)
@@ -135,6 +141,7 @@ fn origin_of(release: Release, year: Year) -> Origin {
 
 // `releases` has an item for each tag that was read.
 fn groups_of(releases: [Frozen<Release>], year: Year) -> List<Frozen<Group>> {
+  proved require share_releases(releases)
   claim result.all_distinct(group => group.origin)
   claim result.sum(group => group.tags) == releases.size
   claim every group in result { is_group_in(group.value, releases, year) }
@@ -151,15 +158,49 @@ fn groups_of(releases: [Frozen<Release>], year: Year) -> List<Frozen<Group>> {
     invariant every group in groups { is_group_in(group.value, releases, year) }
 
     prove members.size == releases.count(release => is_from(release.value, origin, year))
-    codes = members
-      .group_by(release => release.tag_code)
-      .map((_, same) => CodeCount { release: same[0], tags: same.size })
-      .sorted_by(code => code.release.tag_code[..])
+    proof filter_same(
+      releases,
+      release => origin_of(release.value, year) == origin,
+      release => is_from(release.value, origin, year),
+    )
+    prove share_releases(members)
+    codes = codes_of(members)
+    prove are_codes_in(codes, members)
+    proof codes_count_in_pool(codes, members, releases, origin, year)
     mean = mean_factor(codes, members.size)
     groups.push(Frozen.of(Group { origin, codes, tags: members.size, release_factor: mean }))
   }
 
   groups.sorted_by(group => group.origin)
+}
+
+// `releases` has an item for each of a group's tags.
+fn codes_of(releases: [Frozen<Release>]) -> List<CodeCount> {
+  proved require share_releases(releases)
+  claim are_codes_in(result, releases)
+
+  by_code = releases.group_by(release => release.tag_code)
+  proof sum_by_groups(releases, release => release.tag_code, by_code, _ => 1)
+  var codes = List<CodeCount>()
+  for _, same in by_code {
+    spec entries = by_code.entry_list()
+
+    invariant codes.size + _rest.size() == by_code.size
+    invariant every at, code in codes { code.release.tag_code == entries[at].key }
+    invariant codes.sum(code => code.tags) == entries[..codes.size].sum(entry => entry.value.size)
+    invariant every code in codes { is_code_in(code, releases) }
+
+    proof count_same(
+      releases,
+      release => release.tag_code == same[0].tag_code,
+      release => release == same[0],
+    )
+    codes.push(CodeCount { release: same[0], tags: same.size })
+  }
+
+  prove by_code.entry_list().sum(entry => entry.value.size) == releases.size
+  prove codes.sum(code => code.tags) == releases.size
+  codes.sorted_by(code => code.release.tag_code[..])
 }
 
 fn mean_factor(codes: [CodeCount], tags: Size) -> Fraction {
@@ -299,11 +340,23 @@ pub spec fn is_scaled(found: Estimate, sample: Sample, week_caught: Int) -> Bool
 pub spec fn are_groups_of(groups: [Frozen<Group>], pool: [Week]) -> Bool {
   groups.all_distinct(group => group.origin)
     and groups.sum(group => group.tags) == pool.sum(week => tags_read(week))
+    and (every group in groups { are_codes_of(group.value, pool) })
     and (every group in groups {
       is_mean_factor(group.release_factor, group.codes, group.tags)
     })
     and every group in groups {
       group.tags > 0 and group.tags == pool.sum(week => tags_from(week, group.origin))
+    }
+}
+
+// Whether each of the group's tags is counted once, under its own release.
+pub spec fn are_codes_of(group: Group, pool: [Week]) -> Bool {
+  group.codes.all_distinct(code => code.release.tag_code)
+    and group.codes.sum(code => code.tags) == group.tags
+    and every code in group.codes {
+      code.tags > 0
+        and code.tags == pool.sum(week => week.tags.count(tag => tag.release == code.release))
+        and every week in pool { is_from(code.release.value, group.origin, week.stratum.year) }
     }
 }
 

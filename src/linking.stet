@@ -48,6 +48,8 @@ pub fn link(records: Records) -> Season {
     }
   }
 
+  claim if succeeds { has_one_release_per_code(result.weeks) }
+
   var problems = List<Problem>()
   releases = releases_by_code(records.releases, edit problems)
   var tally = Tally { weeks: weeks_without_tags(records.catches, edit problems), counted: Map() }
@@ -297,6 +299,22 @@ spec fn without_repeats(recoveries: [Recovery]) -> [Recovery] {
 pub spec fn is_in_order(weeks: [Week]) -> Bool {
   every later in 0..weeks.size {
     every earlier in 0..later { weeks[earlier].stratum < weeks[later].stratum }
+  }
+}
+
+pub spec fn has_one_release_per_code(weeks: [Week]) -> Bool {
+  every first: Release {
+    every second: Release {
+      if has_tag_from(weeks, first) and has_tag_from(weeks, second) {
+        first.tag_code != second.tag_code or first == second
+      }
+    }
+  }
+}
+
+pub spec fn has_tag_from(weeks: [Week], release: Release) -> Bool {
+  any week in weeks {
+    any tag in week.tags { tag.release is some(own) and own.value == release }
   }
 }
 

@@ -20,6 +20,11 @@ proof fn read_tags_of_week(tags: [linking.Tag]) {
 
 spec fn is_group_in(group: Group, releases: [Frozen<Release>], year: Int) -> Bool {
   group.tags > 0
+    and group.codes.all_distinct(code => code.release.tag_code)
+    and group.codes.sum(code => code.tags) == group.tags
+    and (every code in group.codes {
+      is_code_in(code, releases) and is_from(code.release.value, group.origin, year)
+    })
     and is_mean_factor(group.release_factor, group.codes, group.tags)
     and group.tags == releases.count(release => is_from(release.value, group.origin, year))
 }
@@ -44,5 +49,68 @@ proof fn pool_has_one_year(weeks: [Week], pool: Pool) {
   require pool.start < pool.end <= weeks.size, pooling.is_unbroken(weeks, pool)
   claim every at in pool.start..pool.end {
     weeks[at].stratum.year == weeks[pool.start].stratum.year
+  }
+}
+
+// Whether releases with the same code are the same release.
+spec fn share_releases(releases: [Frozen<Release>]) -> Bool {
+  every first in releases {
+    every second in releases {
+      if first.tag_code == second.tag_code { first == second }
+    }
+  }
+}
+
+spec fn is_code_in(code: CodeCount, releases: [Frozen<Release>]) -> Bool {
+  code.tags > 0 and code.tags == releases.count(release => release == code.release)
+}
+
+spec fn are_codes_in(codes: [CodeCount], releases: [Frozen<Release>]) -> Bool {
+  codes.all_distinct(code => code.release.tag_code)
+    and codes.sum(code => code.tags) == releases.size
+    and every code in codes { is_code_in(code, releases) }
+}
+
+proof fn releases_are_shared(weeks: [Week]) {
+  require linking.has_one_release_per_code(weeks)
+  claim share_releases(releases_in(weeks))
+
+  prove every release in releases_in(weeks) { linking.has_tag_from(weeks, release.value) }
+}
+
+// All of a release's tags are in one group, so its count there is its count in the pool.
+proof fn codes_count_in_pool(
+  codes: [CodeCount],
+  members: [Frozen<Release>],
+  releases: [Frozen<Release>],
+  origin: Origin,
+  year: Int,
+) {
+  require members == releases.filter(release => is_from(release.value, origin, year))
+  require every code in codes { is_code_in(code, members) }
+  claim every code in codes {
+    is_code_in(code, releases) and is_from(code.release.value, origin, year)
+  }
+}
+
+proof fn codes_are_counted(group: Group, weeks: [Week], year: Int) {
+  require every week in weeks { week.stratum.year == year }
+  require is_group_in(group, releases_in(weeks), year)
+  claim are_codes_of(group, weeks)
+
+  prove every code in group.codes {
+    code.tags == weeks.sum(week => week.tags.count(tag => tag.release == code.release))
+  } by {
+    tags_are_counted_by_release(weeks, code.release)
+  }
+}
+
+proof fn tags_are_counted_by_release(weeks: [Week], wanted: Frozen<Release>) {
+  claim releases_in(weeks).count(release => release == wanted)
+    == weeks.sum(week => week.tags.count(tag => tag.release == wanted))
+
+  if weeks.last() is some(last) {
+    tags_are_counted_by_release(weeks[..weeks.size - 1], wanted)
+    count_read_tags(last.tags, release => release == wanted)
   }
 }
