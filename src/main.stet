@@ -51,6 +51,27 @@ fn log_at(file: cli.File, line: Int, message: Str) {
 }
 
 fn main() -> u8 {
+  // Nothing but help is printed unless the records were accepted.
+  claim before io.with_stdout(_) { linking.link returned _ }
+  claim never uses Stdout except [io.with_stdout, cli.read, cli.report]
+
+  // Each stage gets all that the one before it returned, unchanged.
+  claim before linking.link(given) {
+    last records.parse returned parsed and identical(given, parsed)
+  }
+
+  claim before expansion.expand(given, _) {
+    last linking.link returned linked and identical(given, linked.weeks)
+  }
+
+  claim before report.by_area(given, _) {
+    last expansion.expand returned results and identical(given, results)
+  }
+
+  claim before report.totals(given, _) {
+    last expansion.expand returned results and identical(given, results)
+  }
+
   options = cli.read<Options>("expand-tags") catch e { return cli.report(e) }
   season = read_season(options) catch e {
     match e {
