@@ -40,6 +40,8 @@
 - Also refused: more fish sampled than caught, more tags than sampled fish, more recoveries of a code
   than fish tagged with it, a recovery in a week with no catch record, and a tag whose release is of
   another species or a later brood year.
+- A quoted cell may span lines, but is refused if it also has just the separators of one or more
+  whole rows. Two ditto marks in a column look like that, and would hide the rows between them.
 - Bad rows in all three files are reported together, but a file is only read as far as a broken
   quote or a row of the wrong length. Contradictions are reported once all the rows can be read.
 - If both neighbors give a thin pool the same rate, it joins the earlier.

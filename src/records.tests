@@ -1,4 +1,4 @@
-import ./samples { problems_of, records_of, recoveries_file, releases_file }
+import ./samples { catches_file, problems_of, records_of, recoveries_file, releases_file }
 
 fn parse_catches(text: Str) -> List<Catch> {
   parse(releases_file([]), text, recoveries_file([])).catches
@@ -71,4 +71,22 @@ test "a file that isn't a table of the right columns is refused" {
     == ["catches:2: a row has a different number of cells than the header"]
   expect problems_of(() => records_of(catches: ["\"7B,coho"]))
     == ["catches:2: a quote isn't closed"]
+}
+
+// Returns the ids of the recoveries in a file that has a column of notes.
+fn ids_with_notes(notes: [Str], separator: Str = ",") -> List<Text> {
+  var text = "recovery_id,area,species,year,week,tag_code,notes\n"
+  for at, note in notes { text.add("{at},7,coho,2026,31,A,{note}\n") }
+  parse(releases_file([]), catches_file([]), text.replace(",", separator)).recoveries
+    .map(found => found.id)
+}
+
+test "ditto marks don't hide the rows between them" {
+  notes: List<Str> = each(["dock", `"`, `"`], ["dock", `"big`, "", `about 30"`])
+  expect problems_of(() => ids_with_notes(notes, each(",", ";", "\t", "|")))
+    == ["recoveries:3: a quote that opens here takes in the rows after it"]
+}
+
+test "a quoted note may have separators and line breaks" {
+  expect ids_with_notes(["\"thin,\ndark\"", "\"two\nlines\"", `"a,b,c,d,e,f,g"`]) == ["0", "1", "2"]
 }

@@ -40,7 +40,8 @@ pub fn read_rows<T: Owned>(
 ) -> List<T> {
   var records = List<T>()
   {
-    var reader = csv.named_reader(text, csv.guess_separator(text))
+    separator = csv.guess_separator(text)
+    var reader = csv.named_reader(text, separator)
     reader.rename_columns(name => unicode.trim(name).lower_ascii())
     missing = columns.filter(column => not reader.names.any(name => name == column))
     if not missing.is_empty() {
@@ -56,6 +57,12 @@ pub fn read_rows<T: Owned>(
     while reader.next() {
       // Spreadsheets save a row that was cleared as a line of separators.
       if reader.row.all(cell => cell.is_blank()) { continue }
+      if hides_rows(reader.row, separator) {
+        message = "a quote that opens here takes in the rows after it"
+        problems.push(Problem { file, line: reader.line, message })
+        continue
+      }
+
       record = parse(Row { reader }) catch Mistake(mistake) {
         problems.push(Problem { file, line: reader.line, message: mistake.message })
         continue
@@ -68,4 +75,14 @@ pub fn read_rows<T: Owned>(
   }
 
   records
+}
+
+// Two stray quotes in one column, such as ditto marks, turn the rows between them into one cell.
+// That's valid CSV, and only shows in the cell's having the separators of whole rows.
+fn hides_rows(cells: [Text], separator: csv.Separator) -> Bool {
+  cells.size > 1 and cells.any(cell => {
+    if not cell.has('\n') { return false }
+    separators = cell.bytes.count(byte => byte == separator)
+    separators > 0 and separators % (cells.size - 1) == 0
+  })
 }
