@@ -90,3 +90,22 @@ test "ditto marks don't hide the rows between them" {
 test "a quoted note may have separators and line breaks" {
   expect ids_with_notes(["\"thin,\ndark\"", "\"two\nlines\"", `"a,b,c,d,e,f,g"`]) == ["0", "1", "2"]
 }
+
+test "a blank row is skipped, whatever its length and wherever it is" {
+  blank = each("", "  ", ",,", ",,,,,", ",,,,,,,,", "\u{a0},")
+  text = "{blank}\narea,species,year,week,caught,sampled\n{blank}\n7B,coho,2026,31,50,10\n{blank}\n"
+  expect parse_catches(text) == [Catch { line: 4, stratum: week_31(), caught: 50, sampled: 10 }]
+}
+
+test "two columns may have one name, unless it's one that is read" {
+  header = "area,species,year,week,caught,sampled"
+  expect parse_catches("{header},Note,note\n7B,coho,2026,31,50,10,a,b\n").size == 1
+  expect problems_of(() => parse_catches("{header},Note,Caught\n7B,coho,2026,31,50,10,a,90\n"))
+    == ["catches:1: two columns have the same name"]
+}
+
+test "a row that is too short or too long ends the reading of its file" {
+  wrong = each("7B,coho,2026,31,50", "7B,coho,2026,31,50,10,")
+  expect problems_of(() => records_of(catches: [wrong, "7B,coho,2026,55,5,1"]))
+    == ["catches:2: a row has a different number of cells than the header"]
+}

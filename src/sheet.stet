@@ -10,13 +10,14 @@ pub data Problem { file: Kind, line: Int, message: Text }
 // What is wrong with one row.
 pub data Mistake { message: Text }
 
-pub type Row { reader: read csv.Reader }
+pub type Row { names: [Text], reader: read csv.Reader }
 
 pub fn Row.line(self) -> Int { @reader.line }
 
 // Returns a cell without the spaces around it. A blank is never taken for a value.
 pub fn Row.text(self, column: Str) -> Text {
-  cell = unicode.trim(@reader.get(column) else panic("`read_rows` checked the header"))
+  at = @names.find_where(name => name == column) else panic("`read_rows` checked the header")
+  cell = unicode.trim(@reader.row[at])
   if cell.is_empty() { fail Mistake { message: "{column} is blank" } }
   cell
 }
@@ -41,29 +42,30 @@ pub fn read_rows<T: Owned>(
   var records = List<T>()
   {
     separator = csv.guess_separator(text)
-    var reader = csv.named_reader(text, separator)
-    reader.rename_columns(name => unicode.trim(name).lower_ascii())
-    missing = columns.filter(column => not reader.names.any(name => name == column))
-    if not missing.is_empty() {
-      problems.push(Problem {
-        file,
-        line: reader.line,
-        message: "the header lacks {missing.join(", ")}",
-      })
+    var reader = csv.reader(text, separator), names = List<Text>()
+    if next_row(edit reader) {
+      names = reader.row.map(name => unicode.trim(name).lower_ascii())
+    }
 
+    if header_mistake(names, columns) is some(message) {
+      problems.push(Problem { file, line: reader.line, message })
       return records
     }
 
-    while reader.next() {
-      // Spreadsheets save a row that was cleared as a line of separators.
-      if reader.row.all(cell => cell.is_blank()) { continue }
+    while next_row(edit reader) {
+      if reader.row.size != names.size {
+        message = "a row has a different number of cells than the header"
+        problems.push(Problem { file, line: reader.line, message })
+        break
+      }
+
       if hides_rows(reader.row, separator) {
         message = "a quote that opens here takes in the rows after it"
         problems.push(Problem { file, line: reader.line, message })
         continue
       }
 
-      record = parse(Row { reader }) catch Mistake(mistake) {
+      record = parse(Row { names, reader }) catch Mistake(mistake) {
         problems.push(Problem { file, line: reader.line, message: mistake.message })
         continue
       }
@@ -75,6 +77,24 @@ pub fn read_rows<T: Owned>(
   }
 
   records
+}
+
+// Moves to the next row that isn't blank. Spreadsheets save a cleared row as a line of separators.
+fn next_row(edit reader: csv.Reader) -> Bool {
+  while reader.next() {
+    if reader.row.any(cell => not unicode.trim(cell).is_empty()) { return true }
+  }
+
+  false
+}
+
+fn header_mistake(names: [Text], columns: [Str]) -> Text? {
+  if columns.any(column => names.count(name => name == column) > 1) {
+    return "two columns have the same name"
+  }
+
+  missing = columns.filter(column => not names.any(name => name == column))
+  if missing.is_empty() { none } else { "the header lacks {missing.join(", ")}" }
 }
 
 // Two stray quotes in one column, such as ditto marks, turn the rows between them into one cell.
