@@ -66,12 +66,21 @@ pub fn expand(weeks: [Week], min_rate: Percent) -> List<WeekResult> {
     is_expanded(result, weeks, pool, min_rate)
   }
 
+  // No hatchery is credited with catch that nobody sampled.
+  claim every at, week in weeks {
+    if week.sampled == 0 { result[at].estimates().is_empty() }
+  }
+
   var results = List<WeekResult>()
   pools = pooling.pool_weeks(weeks, min_rate)
   for done, pool in pools {
     invariant results.size == if done == 0 { 0 } else { pools[done - 1].end }
     invariant results.size <= weeks.size
       and every at, found in results { is_result_for(found, weeks[at]) }
+    invariant every at, found in results {
+      if weeks[at].sampled == 0 { found.estimates().is_empty() }
+    }
+
     invariant every found in results { adds_up(found.outcome, found.caught) }
     invariant every pool_done in pools[..done] {
       pool_done.end <= results.size and is_expanded(results, weeks, pool_done, min_rate)
@@ -94,6 +103,11 @@ fn expand_pool(weeks: [Week], min_rate: Percent) -> List<WeekResult> {
   require not weeks.is_empty()
   proved require every week in weeks { week.stratum.year == weeks[0].stratum.year }
   proved require linking.has_one_release_per_code(weeks)
+  proved require weeks.size == 1 or every week in weeks { week.sampled > 0 }
+  claim every at, week in weeks {
+    if week.sampled == 0 { result[at].estimates().is_empty() }
+  }
+
   claim result.size == weeks.size
   claim every at, week in weeks { is_result_for(result[at], week) }
   claim every at, week in weeks { is_expansion_of(result[at], week, weeks, min_rate) }

@@ -1,4 +1,5 @@
 import ./linking
+import ./report
 import ./samples { records_of }
 
 const releases: [Str] = [
@@ -60,3 +61,45 @@ test "a sample with no tags is unassigned, and one with only unreadable tags is 
 test "an estimate isn't cut down to fit the catch" {
   expect expanded(["1,100,50"], ["1,E"]) == ["Alder3=2000 rest=-1900"]
 }
+
+type Amount = Int where it >= 0
+
+// Counts of any size that the files allow, with the earliest brood and the latest catch.
+test "no estimate is negative or below the tags in hand" (
+  first: Amount,
+  second: Amount,
+  untagged: Amount,
+  tagged: Amount,
+  min_rate: Percent,
+) {
+  season = linking.link(
+    records_of(
+      [
+        "A,Cedar,coho,1000,{max(tagged, 2)},{untagged}",
+        "B,Cedar,coho,1000,{max(untagged, 1)},{tagged}",
+      ],
+      [
+        "7,coho,9999,53,{max(first, 2)},2",
+        "7,coho,9999,54,{max(max(first, second), 2)},{max(min(first, second), 2)}",
+      ],
+      [
+        "a,7,coho,9999,53,A", "b,7,coho,9999,53,unreadable", "c,7,coho,9999,54,A",
+        "d,7,coho,9999,54,B",
+      ],
+    )
+  )
+
+  results = expand(season.weeks, min_rate)
+  var fish = Fraction.of(0)
+  for week in results {
+    expect week.estimates().map(found => found.group.origin.age) == [8999]
+    expect not week.estimates()[0].fish.is_negative()
+    fish = fish.plus(week.estimates()[0].fish)
+  }
+
+  expect not fish.is_less_than(Fraction.of(4))
+  expect report.by_area(results, :decimals).lines().size == 5
+  expect report.totals(results, :decimals).lines().size == 5
+}
+
+test "a season with no catch has no rows" { expect expanded([], []) == [] }
