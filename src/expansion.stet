@@ -81,7 +81,6 @@ pub fn expand(weeks: [Week], min_rate: Percent) -> List<WeekResult> {
       if weeks[at].sampled == 0 { found.estimates().is_empty() }
     }
 
-    invariant every found in results { adds_up(found.outcome, found.caught) }
     invariant every pool_done in pools[..done] {
       pool_done.end <= results.size and is_expanded(results, weeks, pool_done, min_rate)
     }
@@ -104,14 +103,13 @@ fn expand_pool(weeks: [Week], min_rate: Percent) -> List<WeekResult> {
   proved require every week in weeks { week.stratum.year == weeks[0].stratum.year }
   proved require linking.has_one_release_per_code(weeks)
   proved require weeks.size == 1 or every week in weeks { week.sampled > 0 }
-  claim every at, week in weeks {
-    if week.sampled == 0 { result[at].estimates().is_empty() }
-  }
-
   claim result.size == weeks.size
   claim every at, week in weeks { is_result_for(result[at], week) }
   claim every at, week in weeks { is_expansion_of(result[at], week, weeks, min_rate) }
   claim every found in result { adds_up(found.outcome, found.caught) }
+  claim every at, week in weeks {
+    if week.sampled == 0 { result[at].estimates().is_empty() }
+  }
 
   releases = weeks.flat_map(week => week.tags.filter_map(tag => tag.release))
   sample = Sample {
@@ -224,6 +222,7 @@ fn mean_factor(codes: [CodeCount], tags: Size) -> Fraction {
   for at, code in codes {
     spec earlier = codes[..at].map(done => fish_for(done))
 
+    // Nothing has been lost to rounding so far.
     invariant total.is_ratio(fraction.sum_of(earlier))
 
     factor = release_factor(code.release.value)

@@ -74,11 +74,7 @@ pub fn link(records: Records) -> Season {
 
     proof one_more_recovery(records.recoveries, at)
     prove tally.counted.get(recovery.id) is some(first) and have_same_details(first, recovery)
-    prove if problems.is_empty() {
-      tally.counted.values() == without_repeats(records.recoveries[..at + 1])
-    }
 
-    prove if problems.is_empty() { has_catch(recovery, records.catches) }
     prove if problems.is_empty() { has_release(recovery, records.releases) }
     if not is_new { repeats.push(recovery) }
   }

@@ -74,8 +74,6 @@ spec fn are_codes_in(codes: [CodeCount], releases: [Frozen<Release>]) -> Bool {
 proof fn releases_are_shared(weeks: [Week]) {
   require linking.has_one_release_per_code(weeks)
   claim share_releases(releases_in(weeks))
-
-  prove every release in releases_in(weeks) { linking.has_tag_from(weeks, release.value) }
 }
 
 // All of a release's tags are in one group, so its count there is its count in the pool.
