@@ -31,6 +31,12 @@ test "a recovery that is entered twice counts once" {
   expect season.repeats.map(repeat => repeat.line) == [3]
 }
 
+test "every repeat of a recovery is reported" {
+  rows: [Str] = ["a,7,coho,2026,9,A", "b,7,coho,2026,9,unreadable"]
+  season = link(records_of(two_releases, ["7,coho,2026,9,50,2"], rows + rows + rows))
+  expect season.repeats.map(repeat => repeat.line) == [4, 5, 6, 7]
+}
+
 test "a release or a week that is entered twice is refused" {
   expect problems_of(
     () => link(
@@ -88,4 +94,20 @@ test "a release can't have more recoveries than tagged fish" {
       )
     )
   ) == ["releases:2: tag code A has more recoveries (2) than tagged fish (1)"]
+}
+
+test "each release with too many recoveries is reported on its own line" {
+  expect problems_of(
+    () => link(
+      records_of(
+        ["A,Cedar,coho,2023,1,0", "B,Cedar,coho,2023,1,0", "C,Cedar,coho,2023,1,0"],
+        ["7,coho,2026,9,50,10", "8,coho,2026,9,50,10"],
+        ["a,7,coho,2026,9,C", "b,8,coho,2026,9,C", "c,7,coho,2026,9,B", "d,8,coho,2026,9,B"],
+      )
+    )
+  )
+    == [
+      "releases:3: tag code B has more recoveries (2) than tagged fish (1)",
+      "releases:4: tag code C has more recoveries (2) than tagged fish (1)",
+    ]
 }

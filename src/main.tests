@@ -88,6 +88,18 @@ test "a week is thin under 20% unless --min-rate says otherwise" with scenarios 
   })
 }
 
+test "--min-rate 0 pools nothing" with scenarios {
+  with_tool(() => {
+    write_file("c", catches_file(["7,coho,2026,1,3000,1", "7,coho,2026,2,80,80"]))
+    write_file("t", recoveries_file(["a,7,coho,2026,2,A"]))
+    expect run_command("r c t --totals --min-rate 0").stdout.lines()[1..] == [
+      "coho,2026,1,unassigned,,,3000.00,",
+      "coho,2026,2,hatchery,Cedar,3,4.00,",
+      "coho,2026,2,unassigned,,,76.00,",
+    ]
+  })
+}
+
 test "doubtful weeks have notes" with scenarios {
   with_tool(() => {
     write_file("c", catches_file(["7,coho,2026,1,100,1", "8,coho,2026,1,10,5"]))

@@ -33,6 +33,33 @@ test "each kind of record is read" {
   ]
 }
 
+test "names, ids and codes keep their case and zeros, and lose only the spaces around them" {
+  found = records_of(["\u{a0}05aB\u{a0}, Cedar  Creek ,Coho,2023,1,0"], recoveries: [
+    "\u{a0}0aB ,07b,Coho\u{a0},2026,31, 05aB",
+  ])
+
+  expect found.releases.map(
+    release => [release.tag_code, release.hatchery, release.species].join("/")
+  ) == ["05aB/Cedar  Creek/Coho"]
+  stratum = Stratum { ..week_31(), area: "07b", species: "Coho" }
+  expect found.recoveries == [Recovery { line: 2, id: "0aB", stratum, tag_code: "05aB" }]
+}
+
+test "a negative count is refused" {
+  range = `should be a whole number from 0 to 9223372036854775807, not "-1"`
+  expect problems_of(
+    () => records_of(["A,H,coho,2023,1,-1"], ["7B,coho,2026,31,-1,0", "7B,coho,2026,32,5,-1"])
+  ) == ["releases:2: untagged {range}", "catches:2: caught {range}", "catches:3: sampled {range}"]
+}
+
+test "a row with only one cell filled in is refused, and not skipped" {
+  var cells = List<Text>.filled(6, "")
+  at = each(0..6)
+  cells[at] = "7"
+  expect problems_of(() => records_of(recoveries: [cells.join(",")]))
+    == ["recoveries:2: {if at == 0 { "area" } else { "recovery_id" }} is blank"]
+}
+
 test "a spreadsheet's export is read, whatever its separator and order of columns" {
   text = "\u{feff}Sampled,Caught, Week ,Year,Species,Area,Notes\r\n,,,,,,\r\n10, 50 ,31,2026,coho,7B,\"a, b\"\r\n"
   expect parse_catches(text.replace(",", each(",", ";", "\t", "|")))
