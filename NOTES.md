@@ -15,6 +15,9 @@
    proportion to their catch, whichever week the tags came from.
 5. **What of a tag whose code is in no release record?** It could be a typing mistake or a missing
    release, and guessing would move other hatcheries' estimates. So the run is refused.
+6. **May a note in the records span lines?** Two stray quotes look just like one, and would hide the
+   rows between them. So such a note is allowed unless it has the separators of whole rows, which
+   an honest note could have by chance. Should every cell that spans lines be refused?
 
 ## Rules that must always hold
 
@@ -31,6 +34,7 @@
 
 - Names, ids and tag codes must match exactly, apart from the spaces around them. So `Coho` isn't
   `coho`, and `050311` isn't `50311`. Column names and the word `unreadable` may be in any case.
+- A header is refused if it names a column twice, unless that's one of the columns that are ignored.
 - A blank cell is refused, and never read as zero or as unreadable. A wholly blank row is skipped.
 - Counts are whole numbers without separators, years have four digits, and a release has at least
   one tagged fish.
