@@ -153,6 +153,13 @@ fn Ratio.shown(self, style: Style, places: Size) -> Text {
 data Row { week: Week, pool: List<Week>, source: Text, fish: Ratio, factors: Text = ",,,,,," }
 
 fn Code.source(self, week: Week) -> Text { "hatchery,{@hatchery},{week.year - @brood_year}" }
+
+// Ages sort as numbers, and the rest of a source as text.
+fn source_order(source: Str) -> (Text, Int) {
+  (name, age) = source.cut_last(',')
+  (name, (age else "").to_int() else 0)
+}
+
 fn Code.factor(self) -> Ratio { ratio(@tagged + @untagged, @tagged) }
 
 fn found_in(pool: [Week]) -> Int { pool.sum(week => week.tags.size) }
@@ -173,7 +180,7 @@ fn model_rows(week: Week, pool: [Week], style: Style) -> List<Row> {
     rest = rest.plus(-top, bottom)
   }
 
-  estimates = by_source.keys().sorted().map(source => {
+  estimates = by_source.keys().sorted_by(source => source_order(source)).map(source => {
     Row { week, pool, source, fish: by_source[source], factors: factors(week, pool, source, style) }
   })
 
@@ -235,10 +242,10 @@ fn model_by_area(weeks: [Week], min_rate: Int, style: Style) -> List<Text> {
 
 fn Row.time(self) -> (Int, Int, Int) { (@week.species, @week.year, @week.number) }
 
-// Every age here has one digit, so the sources sort as text.
 fn model_totals(weeks: [Week], min_rate: Int, style: Style) -> List<Text> {
   rows = model_season(weeks, min_rate, style)
-  Set.of(rows.map(row => (row.time(), row.source))).keys().sorted().map(((time, source)) => {
+  keys = Set.of(rows.map(row => (row.time(), row.source))).keys()
+  keys.sorted_by(((time, source)) => (time, source_order(source))).map(((time, source)) => {
     areas = rows.filter(row => row.time() == time)
     var fish = ratio(0, 1)
     for row in areas {
@@ -271,6 +278,11 @@ fn expect_same_as_model(plans: Plans, min_rate: MinRate) {
 
 test "every cell of both reports matches a simple model" (plans: Plans, min_rate: MinRate) {
   expect_same_as_model(plans, min_rate)
+}
+
+test "age 10 comes after age 9" {
+  plan = Plan { step: :new_year, tags: [Code.d, Code.b], other_sampled: 0, unsampled_tens: 0 }
+  expect_same_as_model(List.filled(7, plan), 0)
 }
 
 // Generated seasons seldom put two given kinds of week together.
