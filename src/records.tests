@@ -4,6 +4,10 @@ fn parse_catches(text: Str) -> List<Catch> {
   parse(releases_file([]), text, recoveries_file([])).catches
 }
 
+fn parse_recoveries(text: Str) -> List<Recovery> {
+  parse(releases_file([]), catches_file([]), text).recoveries
+}
+
 fn week_31() -> Stratum {
   Stratum { area: "7B", species: "coho", year: 2026, week: 31 }
 }
@@ -104,14 +108,32 @@ test "a file that isn't a table of the right columns is refused" {
 fn ids_with_notes(notes: [Str], separator: Str = ",") -> List<Text> {
   var text = "recovery_id,area,species,year,week,tag_code,notes\n"
   for at, note in notes { text.add("{at},7,coho,2026,31,A,{note}\n") }
-  parse(releases_file([]), catches_file([]), text.replace(",", separator)).recoveries
-    .map(found => found.id)
+  parse_recoveries(text.replace(",", separator)).map(found => found.id)
 }
 
 test "ditto marks don't hide the rows between them" {
   notes: List<Str> = each(["dock", `"`, `"`], ["dock", `"big`, "", `about 30"`])
   expect problems_of(() => ids_with_notes(notes, each(",", ";", "\t", "|")))
     == ["recoveries:3: a quote that opens here takes in the rows after it"]
+}
+
+test "stray quotes don't hide rows among ragged lines" {
+  between = each("\nc,7,coho,2026,31,A\n", "\n,,\n", "\nc,7,coho,2026,31,A,thin, dark\n", "\r")
+  rows = "a,7,coho,2026,31,A,\"{between}b,7,coho,2026,31,A,\"\n"
+  text = "recovery_id,area,species,year,week,tag_code,notes\n{rows}"
+  expect problems_of(() => parse_recoveries(text))
+    == ["recoveries:2: a quote that opens here takes in the rows after it"]
+}
+
+test "a stray quote doesn't hide rows if its note has a comma" {
+  expect problems_of(() => ids_with_notes([`"big, dark`, "", `about 30"`]))
+    == ["recoveries:2: a quote that opens here takes in the rows after it"]
+}
+
+test "a stray quote in the header doesn't hide rows" {
+  text = "recovery_id,area,species,year,week,tag_code,\"notes\na,7,coho,2026,31,A,30\"\n"
+  expect problems_of(() => parse_recoveries(text))
+    == ["recoveries:1: a quote that opens here takes in the rows after it"]
 }
 
 test "a quoted note may have separators and line breaks" {
