@@ -1,0 +1,74 @@
+// Generates files as people keep them, and checks which records come out.
+
+const columns: [Str] = ["id", "area", "species", "year", "week", "code"]
+
+type SeparatorIndex = Int where 0 <= it <= 3
+type Position = Int where 0 <= it <= 6
+
+// `note_at` is the position of a column of notes, which the program ignores.
+data Layout { separator_at: SeparatorIndex, note_at: Position }
+
+fn Layout.separator(self) -> Str { [",", ";", "\t", "|"][@separator_at] }
+
+fn Layout.line(self, cells: [Str], note: Str?) -> Text {
+  var written = cells.map(cell => "{cell}")
+  if note is some(text) { written.insert(@note_at, text) }
+  written.join(@separator())
+}
+
+fn record_cells(id: Str) -> [Str; 6] { [id, "7", "coho", "2026", "31", "A"] }
+
+// Returns the ids that were read, or none if the file was refused.
+fn ids_in(text: Str) -> List<Text>? {
+  var problems = List<Problem>()
+  ids = read_rows(:recoveries, text, columns, edit problems, row => row.text("id"))
+  if problems.is_empty() { ids } else { none }
+}
+
+// A note as someone types it into a text editor, with no thought for its quotes.
+table Typed | text: Str {
+  plain     | "dark"
+  ditto     | `"`
+  opens     | `"big`
+  opens_two | `"big,dark`
+  closes    | `30"`
+  two_cells | "big,dark"
+}
+
+fn Layout.typed(self, note: Typed) -> Text { note.text.replace(",", @separator()) }
+
+// A record with no note is a cell short. A blank line has that many separators.
+type Line = record(Typed?) | blank(Position)
+type Lines = List<Line> where it.size <= 3
+
+table Ending | text: Str {
+  lf         | "\n"
+  crlf       | "\r\n"
+  cr         | "\r"
+}
+
+// Each file has two notes that could pair up, the first of which may be the header's.
+test "a file that is accepted has lost no record, whatever was typed in its notes" (
+  layout: Layout,
+  between: Lines,
+  after: Lines,
+  ending: Ending,
+) {
+  first = each(Typed.ditto, Typed.opens, Typed.opens_two)
+  (heading, above) = each((first, List<Line>()), (Typed.plain, List.filled(1, Line.record(first))))
+  lines = above + between + [Line.record(each(Typed.ditto, Typed.closes))] + after
+  var written = List<Text>(), ids = List<Text>()
+  for line in lines {
+    match line {
+      :blank(separators) => written.push(layout.separator().repeat(separators))
+      :record(note) => {
+        id = "{ids.size}"
+        written.push(layout.line(record_cells(id), note.map(typed => layout.typed(typed))))
+        ids.push(id)
+      }
+    }
+  }
+
+  found = ids_in("{layout.line(columns, layout.typed(heading))}\n{written.join(ending.text)}\n")
+  expect found is none or found == ids
+}
