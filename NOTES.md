@@ -16,8 +16,10 @@
 5. **What of a tag whose code is in no release record?** It could be a typing mistake or a missing
    release, and guessing would move other hatcheries' estimates. So the run is refused.
 6. **May a note in the records span lines?** Two stray quotes look just like one, and would hide the
-   rows between them. So such a note is allowed unless it has the separators of whole rows, which
-   an honest note could have by chance. Should every cell that spans lines be refused?
+   rows between them. So such a note is allowed unless it has five or more separators, enough for
+   a record. That refuses some honest notes. It can also miss quotes in two different columns, if
+   the lines that they join happen to make a valid row or header. Refusing every cell that spans
+   lines would close that gap, and refuse all such notes. Should it?
 
 ## Rules that must always hold
 
@@ -44,8 +46,8 @@
 - Also refused: more fish sampled than caught, more tags than sampled fish, more recoveries of a code
   than fish tagged with it, a recovery in a week with no catch record, and a tag whose release is of
   another species or a later brood year.
-- A quoted cell may span lines, but is refused if it also has just the separators of one or more
-  whole rows. Two ditto marks in a column look like that, and would hide the rows between them.
+- A quoted cell may span lines, but is refused if it also has five or more separators, even in the
+  header. Two ditto marks in a column look like that, and would hide the rows between them.
 - Bad rows in all three files are reported together, but a file is only read as far as a broken
   quote or a row of the wrong length. Contradictions are reported once all the rows can be read.
 - If both neighbors give a thin pool the same rate, it joins the earlier.

@@ -140,6 +140,12 @@ test "a quoted note may have separators and line breaks" {
   expect ids_with_notes(["\"thin,\ndark\"", "\"two\nlines\"", `"a,b,c,d,e,f,g"`]) == ["0", "1", "2"]
 }
 
+test "a note that spans lines may have four separators, but not the five of a record" {
+  expect ids_with_notes(["\"a,b,c,\nd,e\""]) == ["0"]
+  expect problems_of(() => ids_with_notes(["\"a,b,c,\nd,e,f\""]))
+    == ["recoveries:2: a quote that opens here takes in the rows after it"]
+}
+
 test "a blank row is skipped, whatever its length and wherever it is" {
   blank = each("", "  ", ",,", ",,,,,", ",,,,,,,,", "\u{a0},")
   text = "{blank}\narea,species,year,week,caught,sampled\n{blank}\n7B,coho,2026,31,50,10\n{blank}\n"

@@ -47,7 +47,8 @@ pub fn read_rows<T: Owned>(
       names = reader.row.map(name => unicode.trim(name).lower_ascii())
     }
 
-    if header_mistake(names, columns) is some(message) {
+    fault = quote_mistake(reader.row, separator, columns) else header_mistake(names, columns)
+    if fault is some(message) {
       problems.push(Problem { file, line: reader.line, message })
       return records
     }
@@ -59,8 +60,7 @@ pub fn read_rows<T: Owned>(
         break
       }
 
-      if hides_rows(reader.row, separator) {
-        message = "a quote that opens here takes in the rows after it"
+      if quote_mistake(reader.row, separator, columns) is some(message) {
         problems.push(Problem { file, line: reader.line, message })
         continue
       }
@@ -98,11 +98,13 @@ fn header_mistake(names: [Text], columns: [Str]) -> Text? {
 }
 
 // Two stray quotes in one column, such as ditto marks, turn the rows between them into one cell.
-// That's valid CSV, and only shows in the cell's having the separators of whole rows.
-fn hides_rows(cells: [Text], separator: csv.Separator) -> Bool {
-  cells.size > 1 and cells.any(cell => {
-    if not cell.has('\n') { return false }
-    separators = cell.bytes.count(byte => byte == separator)
-    separators > 0 and separators % (cells.size - 1) == 0
+// That's valid CSV, and only shows in the cell's having enough separators for a record. Hidden rows
+// may be of any length, so no exact number can be expected.
+fn quote_mistake(cells: [Text], separator: csv.Separator, columns: [Str]) -> Text? {
+  hides_rows = cells.any(cell => {
+    spans_lines = cell.has('\n') or cell.has('\r')
+    spans_lines and cell.split(separator).count() >= columns.size
   })
+
+  if hides_rows { "a quote that opens here takes in the rows after it" } else { none }
 }
