@@ -152,6 +152,23 @@ test "a blank row is skipped, whatever its length and wherever it is" {
   expect parse_catches(text) == [Catch { line: 4, stratum: week_31(), caught: 50, sampled: 10 }]
 }
 
+test "blank lines don't change which separator is used" {
+  header = "area,species,year,week,caught,sampled\n"
+  row = "7B,coho,2026,31,50,10\n"
+  text = each(
+    " \n{header}{row}".replace(",", "|"),
+    "{" \n".repeat(25)}{header}{row}".replace(",", ";"),
+    "{header}{row}\t\n\t\n\t\n\t\n",
+  )
+  expect parse_catches(text).map(found => found.caught) == [50]
+}
+
+test "commas in the notes of a file with semicolons don't hide which row is wrong" {
+  text = "area;species;year;week;caught;sampled;gear, boat\n7B;coho;2026;31;50;10;net, 2;x\n"
+  expect problems_of(() => parse_catches(text))
+    == ["catches:2: a row has a different number of cells than the header"]
+}
+
 test "two columns may have one name, unless it's one that is read" {
   header = "area,species,year,week,caught,sampled"
   expect parse_catches("{header},Note,note\n7B,coho,2026,31,50,10,a,b\n").size == 1
