@@ -72,3 +72,56 @@ test "a file that is accepted has lost no record, whatever was typed in its note
   found = ids_in("{layout.line(columns, layout.typed(heading))}\n{written.join(ending.text)}\n")
   expect found is none or found == ids
 }
+
+// A note or a heading as a spreadsheet holds it. Some have the separators of other kinds of file.
+table Note   | text: Str {
+  empty      | ""
+  comma      | "thin, dark"
+  semicolons | "a;b;c;d;e;f;g;h"
+  bar        | "net|troll"
+  tab        | "net\ttroll"
+  inches     | `30"`
+  two_lines  | "thin,\ndark"
+}
+
+fn Layout.saved(self, note: Note) -> Text {
+  needs_quotes = [@separator(), `"`, "\n"].any(mark => note.text.contains(mark))
+  if needs_quotes { "\"{note.text.replace(`"`, `""`)}\"" } else { note.text }
+}
+
+type Filler = spaces | tabs | separators
+type Height = Int where 0 <= it <= 25
+
+// Some blank lines, each of which has `width` of the filler.
+data Gap { filler: Filler, width: Position, height: Height }
+
+fn Layout.gap(self, gap: Gap, ending: Str) -> Text {
+  filler = match gap.filler {
+    :spaces => " "
+    :tabs => "\t"
+    :separators => @separator()
+  }
+
+  "{filler.repeat(gap.width)}{ending}".repeat(gap.height)
+}
+
+type Rows = List<(Note, Gap)> where it.size <= 4
+
+test "a valid file gives all of its records, whatever its separator, notes and blank lines" (
+  layout: Layout,
+  top: Gap,
+  heading: Note,
+  rows: Rows,
+  is_from_windows: Bool,
+) {
+  ending = if is_from_windows { "\r\n" } else { "\n" }
+  var text = if is_from_windows { "\u{feff}" } else { "" }, ids = List<Text>()
+  text.add("{layout.gap(top, ending)}{layout.line(columns, layout.saved(heading))}{ending}")
+  for at, (note, gap) in rows {
+    id = "{at}"
+    text.add("{layout.line(record_cells(id), layout.saved(note))}{ending}{layout.gap(gap, ending)}")
+    ids.push(id)
+  }
+
+  expect ids_in(text) == ids
+}
