@@ -41,12 +41,9 @@ pub fn read_rows<T: Owned>(
 ) -> List<T> {
   var records = List<T>()
   {
-    separator = csv.guess_separator(text)
-    var reader = csv.reader(text, separator), names = List<Text>()
-    if next_row(edit reader) {
-      names = reader.row.map(name => unicode.trim(name).lower_ascii())
-    }
-
+    separator = separator_of(text, columns)
+    var reader = csv.reader(text, separator)
+    names = read_header(edit reader)
     fault = quote_mistake(reader.row, separator, columns) else header_mistake(names, columns)
     if fault is some(message) {
       problems.push(Problem { file, line: reader.line, message })
@@ -77,6 +74,27 @@ pub fn read_rows<T: Owned>(
   }
 
   records
+}
+
+// Returns the separator with which the header names the most of `columns`. The library's guess
+// comes first, so that it decides how to read a file whose header is broken or missing.
+fn separator_of(text: Str, columns: [Str]) -> csv.Separator {
+  candidates: [csv.Separator; 5] = [csv.guess_separator(text), ',', ';', '\t', '|']
+  candidates.max_by(separator => columns_named(text, separator, columns))
+    else panic("there are candidates")
+}
+
+fn columns_named(text: Str, separator: csv.Separator, columns: [Str]) -> Int {
+  var reader = csv.reader(text, separator)
+
+  // With the wrong separator, a header's quotes are out of place.
+  names = read_header(edit reader) catch csv.ParseError(_) { return 0 }
+  columns.count(column => names.any(name => name == column))
+}
+
+fn read_header(edit reader: csv.Reader) -> List<Text> {
+  if not next_row(edit reader) { return [] }
+  reader.row.map(name => unicode.trim(name).lower_ascii())
 }
 
 // Moves to the next row that isn't blank. Spreadsheets save a cleared row as a line of separators.
