@@ -72,6 +72,11 @@ fn main() -> u8 {
     last expansion.expand returned results and identical(given, results)
   }
 
+  // The weeks are pooled by the rate that was asked for.
+  claim before expansion.expand(_, min_rate) {
+    last cli.read<Options> returned asked and min_rate == asked.min_rate
+  }
+
   options = cli.read<Options>("expand-tags") catch e { return cli.report(e) }
   season = read_season(options) catch e {
     match e {

@@ -14,6 +14,7 @@ pub fn pool_weeks(weeks: [Week], min_rate: Percent) -> List<Pool> {
   claim covers_once(result, weeks.size)
   claim every pool in result { is_unbroken(weeks, pool) }
   claim every pool in result { has_cause(weeks, pool, min_rate) }
+  claim every pool in result { needs_last_week(weeks, pool, min_rate) }
   claim every pool in result { is_finished(weeks, pool, min_rate) }
   claim every pool in result {
     if is_under_rate(weeks[pool.start..pool.end], min_rate) { has_every_neighbor(weeks, pool) }
@@ -32,6 +33,8 @@ pub fn pool_weeks(weeks: [Week], min_rate: Percent) -> List<Pool> {
       invariant is_unbroken(weeks, pool) and has_cause(weeks, pool, min_rate)
       invariant every done in pools { has_cause(weeks, done, min_rate) }
       invariant every done in pools { is_finished(weeks, done, min_rate) }
+      invariant needs_last_week(weeks, pool, min_rate)
+      invariant every done in pools { needs_last_week(weeks, done, min_rate) }
 
       can_look_back = pool.start > 0 and can_pool(weeks[pool.start - 1], weeks[pool.start])
       can_look_ahead = pool.end < weeks.size and can_pool(weeks[pool.end - 1], weeks[pool.end])
@@ -116,6 +119,15 @@ pub spec fn has_cause(weeks: [Week], pool: Pool, min_rate: Int) -> Bool {
   pool.end == pool.start + 1 or any at in pool.start..pool.end {
     at < weeks.size and 100 * weeks[at].sampled < min_rate * weeks[at].caught
   }
+}
+
+// A pool doesn't grow on once it has enough. Either it would be thin without its last week, or it
+// ends in a thin stretch that had to join the weeks before it.
+pub spec fn needs_last_week(weeks: [Week], pool: Pool, min_rate: Int) -> Bool {
+  pool.start < pool.end <= weeks.size
+    and (pool.end == pool.start + 1
+      or is_under_rate(weeks[pool.start..pool.end - 1], min_rate)
+      or any at in pool.start + 1..pool.end { is_under_rate(weeks[at..pool.end], min_rate) })
 }
 
 // A pool only stays thin if there's no week left that it could take in.
