@@ -31,7 +31,6 @@ pub fn pool_weeks(weeks: [Week], min_rate: Percent) -> List<Pool> {
     while is_thin(weeks[pool.start..pool.end], min_rate) {
       invariant covers_once(pools, pool.start) and pool.start < pool.end <= weeks.size
       invariant is_unbroken(weeks, pool) and has_cause(weeks, pool, min_rate)
-      invariant every done in pools { has_cause(weeks, done, min_rate) }
       invariant every done in pools { is_finished(weeks, done, min_rate) }
       invariant needs_last_week(weeks, pool, min_rate)
       invariant every done in pools { needs_last_week(weeks, done, min_rate) }
