@@ -7,12 +7,18 @@
    side of it aren't adjacent.
 2. **How thin is too thin?** The spec gives no number. The default is under 20% of the catch, the
    usual target for coded-wire tags, and the user can change it. If a whole run of weeks is under
-   it, the run becomes one pool and is marked as thin. Should there be a longest pool?
+   it, the run becomes one pool and is marked as thin. Should there be a longest pool? Pools are
+   also formed in order, and aren't always the shortest. Equal catches sampled at 35, 5, 40 and 1%
+   make one pool, though two pairs would each reach 20%. Should it look for the most pools?
 3. **Is the last week of a year adjacent to the first of the next?** Agencies number their weeks
    differently, and ages change at the new year, so pools stay within a year. A winter fishery may
    want otherwise.
 4. **What does a pool's estimate mean for one week?** It is shared among the pool's weeks in
-   proportion to their catch, whichever week the tags came from.
+   proportion to their catch, whichever week the tags came from. So a well sampled week can lose
+   what its own sample showed. If all 20 of its fish were inspected and 5 had a hatchery's tags, a
+   thin neighbor of 1,000 fish can leave it with 0.5 fish from that hatchery. And a week with 900
+   fish inspected and no tags becomes unknown if its pool's only tag is unreadable. Should a week
+   keep its own sample, and share only the fish that weren't inspected?
 5. **What of a tag whose code is in no release record?** It could be a typing mistake or a missing
    release, and guessing would move other hatcheries' estimates. So the run is refused.
 6. **May a note in the records span lines?** Two stray quotes look just like one, and would hide the
@@ -20,6 +26,14 @@
    a record. That refuses some honest notes. It can also miss quotes in two different columns, if
    the lines that they join happen to make a valid row or header. Refusing every cell that spans
    lines would close that gap, and refuse all such notes. Should it?
+7. **Are `H1` and `h1` one recovery, and `7B` and `7b` one area?** Names must match exactly, so a row
+   that is entered again in another case counts twice, with no warning. So does one that differs by
+   an invisible character. Should names that differ only like that be refused?
+8. **Are two rows one recovery if only an ignored column differs,** such as the fish's length? They
+   count once, with a warning, though they could be two fish with one id. Should they be refused?
+9. **Should an area such as `8-2` or `07` be protected from a spreadsheet?** It is written as it is,
+   so a spreadsheet may turn it into a date or a number. A `'` before it would stop that, but Excel
+   shows the `'`.
 
 ## Rules that must always hold
 
@@ -40,8 +54,8 @@
 - A blank cell is refused, and never read as zero or as unreadable. A wholly blank row is skipped.
 - Counts are whole numbers without separators, years have four digits, and a release has at least
   one tagged fish.
-- A recovery id is unique across all areas and years. Two rows with one id and different details are
-  refused.
+- A recovery id is unique across all areas and years. Two rows with one id are refused if their
+  area, species, year, week or tag code differs.
 - Two rows for one tag code, or for one area, species and week, are refused even if they agree.
 - Also refused: more fish sampled than caught, more tags than sampled fish, more recoveries of a code
   than fish tagged with it, a recovery in a week with no catch record, and a tag whose release is of
@@ -57,5 +71,5 @@
 - With `--totals`, a row has the notes of every area for that species and week.
 - Halves round away from zero, and each row is rounded by itself, so printed rows may not add up to
   the last decimal.
-- Without `--exact`, the output is made safe for a spreadsheet: a cell that could run as a formula
+- Without `--exact`, the output is written for a spreadsheet: a cell that could run as a formula
   gets a `'`, a row with a minus sign may be quoted, and text that isn't ASCII gets a byte-order mark.

@@ -65,7 +65,7 @@ test "an estimate isn't cut down to fit the catch" {
 type Amount = Int where it >= 0
 
 // Counts of any size that the files allow, with the earliest brood and the latest catch.
-test "no estimate is negative or below the tags in hand" (
+test "no estimate is negative, and together they cover the tags in hand" (
   first: Amount,
   second: Amount,
   untagged: Amount,
