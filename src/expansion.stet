@@ -42,7 +42,13 @@ pub type Reason = not_sampled | no_tag_read
 // catch.
 pub type Outcome = unknown(Reason) | estimated(estimates: List<Estimate>, unassigned: Fraction)
 
-pub data WeekResult { stratum: Stratum, caught: Count, sample: Sample, outcome: Outcome }
+pub data WeekResult {
+  stratum: Stratum,
+  caught: Count,
+  sampled: Count,
+  sample: Sample,
+  outcome: Outcome,
+}
 
 pub fn WeekResult.estimates(self) -> [Estimate] {
   match @outcome {
@@ -95,6 +101,7 @@ pub fn expand(weeks: [Week], min_rate: Percent) -> List<WeekResult> {
 pub spec fn is_result_for(found: WeekResult, week: Week) -> Bool {
   found.stratum == week.stratum
     and found.caught == week.caught
+    and found.sampled == week.sampled
     and (found.outcome is :unknown(:not_sampled)) == (week.caught > 0 and week.sampled == 0)
 }
 
@@ -142,6 +149,7 @@ fn expand_pool(weeks: [Week], min_rate: Percent) -> List<WeekResult> {
   weeks.map(week => WeekResult {
     stratum: week.stratum,
     caught: week.caught,
+    sampled: week.sampled,
     sample,
     outcome: outcome_of(week, sample, groups),
   })

@@ -17,20 +17,21 @@ fn with_tool(scene: fn()) {
 }
 
 fn table_of(rows: [Str]) -> Text {
-  "area,species,year,week,result,hatchery,age,fish,notes,week_caught,pool_first_week,"
-    + "pool_last_week,pool_caught,pool_sampled,pool_tags_found,pool_tags_read,week_tags,pool_tags,"
-    + "sample_factor,read_factor,release_factor,week_share,tag_codes\n{rows.join("\n")}\n"
+  "area,species,year,week,result,hatchery,age,fish,notes,week_caught,week_sampled,"
+    + "pool_first_week,pool_last_week,pool_caught,pool_sampled,pool_tags_found,pool_tags_read,"
+    + "week_tags,pool_tags,sample_factor,read_factor,release_factor,week_share,tag_codes\n"
+    + "{rows.join("\n")}\n"
 }
 
 test "estimates are printed with their factors" with scenarios {
   with_tool(() => {
     expect run_command("r c t") == CommandResult {
       stdout: table_of([
-        "7,coho,2026,1,hatchery,Cedar,3,26.67,,300,1,2,400,90,3,2,1,2,4.4444,1.5000,2.6667,0.7500,A (1 x 4.0000) B (1 x 1.3333)",
-        "7,coho,2026,1,unassigned,,,273.33,,300,1,2,400,90,3,2,,,,,,,",
-        "7,coho,2026,2,hatchery,Cedar,3,8.89,,100,1,2,400,90,3,2,1,2,4.4444,1.5000,2.6667,0.2500,A (1 x 4.0000) B (1 x 1.3333)",
-        "7,coho,2026,2,unassigned,,,91.11,,100,1,2,400,90,3,2,,,,,,,",
-        "7,coho,2026,3,unknown,,,70.00,not_sampled,70,3,3,70,0,0,0,,,,,,,",
+        "7,coho,2026,1,hatchery,Cedar,3,26.67,,300,10,1,2,400,90,3,2,1,2,4.4444,1.5000,2.6667,0.7500,A (1 x 4.0000) B (1 x 1.3333)",
+        "7,coho,2026,1,unassigned,,,273.33,,300,10,1,2,400,90,3,2,,,,,,,",
+        "7,coho,2026,2,hatchery,Cedar,3,8.89,,100,80,1,2,400,90,3,2,1,2,4.4444,1.5000,2.6667,0.2500,A (1 x 4.0000) B (1 x 1.3333)",
+        "7,coho,2026,2,unassigned,,,91.11,,100,80,1,2,400,90,3,2,,,,,,,",
+        "7,coho,2026,3,unknown,,,70.00,not_sampled,70,0,3,3,70,0,0,0,,,,,,,",
       ]),
     }
   })
@@ -40,11 +41,11 @@ test "--exact prints fractions, and --min-rate decides what is pooled" with scen
   with_tool(() => {
     expect run_command("r c t --exact --min-rate 3") == CommandResult {
       stdout: table_of([
-        "7,coho,2026,1,hatchery,Cedar,3,40,,300,1,1,300,10,1,1,1,1,30,1,4/3,1,B (1 x 4/3)",
-        "7,coho,2026,1,unassigned,,,260,,300,1,1,300,10,1,1,,,,,,,",
-        "7,coho,2026,2,hatchery,Cedar,3,10,,100,2,2,100,80,2,1,1,1,5/4,2,4,1,A (1 x 4)",
-        "7,coho,2026,2,unassigned,,,90,,100,2,2,100,80,2,1,,,,,,,",
-        "7,coho,2026,3,unknown,,,70,not_sampled,70,3,3,70,0,0,0,,,,,,,",
+        "7,coho,2026,1,hatchery,Cedar,3,40,,300,10,1,1,300,10,1,1,1,1,30,1,4/3,1,B (1 x 4/3)",
+        "7,coho,2026,1,unassigned,,,260,,300,10,1,1,300,10,1,1,,,,,,,",
+        "7,coho,2026,2,hatchery,Cedar,3,10,,100,80,2,2,100,80,2,1,1,1,5/4,2,4,1,A (1 x 4)",
+        "7,coho,2026,2,unassigned,,,90,,100,80,2,2,100,80,2,1,,,,,,,",
+        "7,coho,2026,3,unknown,,,70,not_sampled,70,0,3,3,70,0,0,0,,,,,,,",
       ]),
     }
   })
@@ -106,10 +107,10 @@ test "doubtful weeks have notes" with scenarios {
     write_file("t", recoveries_file(["a,7,coho,2026,1,A", "b,8,coho,2026,1,unreadable"]))
     expect run_command("r c t") == CommandResult {
       stdout: table_of([
-        "7,coho,2026,1,hatchery,Cedar,3,400.00,thin over_catch,100,1,1,100,1,1,1,1,1,100.0000,1.0000,4.0000,1.0000,A (1 x 4.0000)",
+        "7,coho,2026,1,hatchery,Cedar,3,400.00,thin over_catch,100,1,1,1,100,1,1,1,1,1,100.0000,1.0000,4.0000,1.0000,A (1 x 4.0000)",
         // The CSV writer quotes a row that has a minus sign.
-        `"7","coho","2026","1","unassigned","","","-300.00","thin over_catch","100","1","1","100","1","1","1","","","","","","",""`,
-        "8,coho,2026,1,unknown,,,10.00,no_tag_read,10,1,1,10,5,1,0,,,,,,,",
+        `"7","coho","2026","1","unassigned","","","-300.00","thin over_catch","100","1","1","1","100","1","1","1","","","","","","",""`,
+        "8,coho,2026,1,unknown,,,10.00,no_tag_read,10,5,1,1,10,5,1,0,,,,,,,",
       ]),
     }
   })

@@ -234,7 +234,7 @@ fn model_by_area(weeks: [Week], min_rate: Int, style: Style) -> List<Text> {
   rows.map(row => {
     Row { week, pool, source, fish, .. } = row
     week_notes = notes(rows.filter(other => other.week == week), min_rate)
-    "{week.key()},{source},{fish.shown(style, 2)},{week_notes},{week.caught},"
+    "{week.key()},{source},{fish.shown(style, 2)},{week_notes},{week.caught},{week.sampled},"
       + "{pool[0].number},{pool[pool.size - 1].number},{caught_in(pool)},{sampled_in(pool)},"
       + "{found_in(pool)},{codes_in(pool).size},{row.factors}"
   })

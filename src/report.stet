@@ -8,8 +8,8 @@ pub type Style = decimals | fractions
 
 const week_columns: [Str] = [
   "area", "species", "year", "week", "result", "hatchery", "age", "fish", "notes", "week_caught",
-  "pool_first_week", "pool_last_week", "pool_caught", "pool_sampled", "pool_tags_found",
-  "pool_tags_read",
+  "week_sampled", "pool_first_week", "pool_last_week", "pool_caught", "pool_sampled",
+  "pool_tags_found", "pool_tags_read",
 ]
 
 // These are blank unless the row is a hatchery's.
@@ -130,6 +130,7 @@ fn week_cells(week: WeekResult, source: Source, fish: Fraction, style: Style) ->
     style.fish(fish),
     notes_cell([week]),
     "{week.caught}",
+    "{week.sampled}",
     "{sample.first_week}",
     "{sample.last_week}",
     "{sample.caught}",

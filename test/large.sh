@@ -27,7 +27,7 @@ awk 'BEGIN {
 
 # Each readable tag is in one row's week_tags.
 readable=$(tail -n +2 recoveries | grep -cv unreadable)
-counted=$(awk -F, 'NR > 1 { tags += $17 } END { print tags }' by_area)
+counted=$(awk -F, 'NR > 1 { tags += $18 } END { print tags }' by_area)
 [ "$counted" = "$readable" ] || { echo "counted $counted tags of $readable"; exit 1; }
 
 # The totals add up to the catch, apart from rounding each row to a hundredth of a fish.
