@@ -77,6 +77,9 @@ pub fn expand(weeks: [Week], min_rate: Percent) -> List<WeekResult> {
     if week.sampled == 0 { result[at].estimates().is_empty() }
   }
 
+  // No hatchery and age gets fewer fish in a week than the tags that were read from it there.
+  claim every at, week in weeks { covers_tags(result[at].estimates(), week) }
+
   var results = List<WeekResult>()
   pools = pooling.pool_weeks(weeks, min_rate)
   for done, pool in pools {
@@ -306,6 +309,20 @@ fn estimate(group: Frozen<Group>, sample: Sample, week_caught: Count, week_tags:
 pub spec fn adds_up(outcome: Outcome, caught: Int) -> Bool {
   :estimated(estimates, unassigned) = outcome else return true
   unassigned.completes(estimates.map(found => found.fish), caught)
+}
+
+pub spec fn covers_tags(estimates: [Estimate], week: Week) -> Bool {
+  every origin: Origin {
+    fish_from(estimates, origin).top
+      >= tags_from(week, origin) * fish_from(estimates, origin).bottom
+  }
+}
+
+// A hatchery and age that has no estimate gets no fish.
+pub spec fn fish_from(estimates: [Estimate], origin: Origin) -> Ratio {
+  at = estimates.find_where(found => found.group.origin == origin)
+    else return Ratio { top: 0, bottom: 1 }
+  estimates[at].fish.ratio()
 }
 
 pub spec fn is_expanded(results: [WeekResult], weeks: [Week], pool: Pool, min_rate: Int) -> Bool {

@@ -325,6 +325,7 @@ test "a reader of the report can check its sums" (plans: Plans, min_rate: MinRat
     }
 
     expect product == fish
+    expect fish.top >= cell_of(reader, "week_tags").top * fish.bottom
     tags_seen += cell_of(reader, "week_tags").top
   }
 
