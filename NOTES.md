@@ -13,12 +13,6 @@
 3. **Is the last week of a year adjacent to the first of the next?** Agencies number their weeks
    differently, and ages change at the new year, so pools stay within a year. A winter fishery may
    want otherwise.
-4. **What does a pool's estimate mean for one week?** It is shared among the pool's weeks in
-   proportion to their catch, whichever week the tags came from. So a well sampled week can lose
-   what its own sample showed. If all 20 of its fish were inspected and 5 had a hatchery's tags, a
-   thin neighbor of 1,000 fish can leave it with 0.5 fish from that hatchery. And a week with 900
-   fish inspected and no tags becomes unknown if its pool's only tag is unreadable. Should a week
-   keep its own sample, and share only the fish that weren't inspected?
 5. **What of a tag whose code is in no release record?** It could be a typing mistake or a missing
    release, and guessing would move other hatcheries' estimates. So the run is refused.
 6. **May a note in the records span lines?** Two stray quotes look just like one, and would hide the
@@ -45,6 +39,7 @@
    until it is printed.
 5. Every fish that was caught is accounted for: a week's rows add up to its catch.
 6. Records that contradict each other give no estimates, and I'm told which lines to mend.
+7. A hatchery and age never gets fewer fish in a week than the tags read from it in that week.
 
 ## Other rules
 

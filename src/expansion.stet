@@ -1,5 +1,5 @@
 // Scales each pool's tags up to the fish that they stand for, and shares those among its weeks.
-part proofs/expansion
+part proofs/expansion, proofs/shares
 
 import ./fraction { Fraction, Ratio }
 import ./linking { Week }
@@ -90,6 +90,7 @@ pub fn expand(weeks: [Week], min_rate: Percent) -> List<WeekResult> {
       if weeks[at].sampled == 0 { found.estimates().is_empty() }
     }
 
+    invariant every at, found in results { covers_tags(found.estimates(), weeks[at]) }
     invariant every pool_done in pools[..done] {
       pool_done.end <= results.size and is_expanded(results, weeks, pool_done, min_rate)
     }
@@ -121,6 +122,10 @@ fn expand_pool(weeks: [Week], min_rate: Percent) -> List<WeekResult> {
     if week.sampled == 0 { result[at].estimates().is_empty() }
   }
 
+  claim every at, week in weeks { covers_tags(result[at].estimates(), week) } by {
+    own_tags_are_covered(result[at], weeks, at, min_rate)
+  }
+
   releases = weeks.flat_map(week => week.tags.filter_map(tag => tag.release))
   sample = Sample {
     first_week: weeks[0].stratum.week,
@@ -147,6 +152,12 @@ fn expand_pool(weeks: [Week], min_rate: Percent) -> List<WeekResult> {
     codes_are_counted(group.value, weeks, weeks[0].stratum.year)
   }
 
+  prove every origin: Origin {
+    groups.any(group => group.origin == origin) or weeks.sum(week => tags_from(week, origin)) == 0
+  } by {
+    tags_are_counted_by_origin(weeks, origin, weeks[0].stratum.year)
+  }
+
   prove are_groups_of(groups, weeks)
 
   weeks.map(week => WeekResult {
@@ -168,6 +179,9 @@ fn groups_of(releases: [Frozen<Release>], year: Year) -> List<Frozen<Group>> {
   claim result.all_distinct(group => group.origin)
   claim result.sum(group => group.tags) == releases.size
   claim every group in result { is_group_in(group.value, releases, year) }
+  claim every release in releases {
+    result.any(group => is_from(release.value, group.origin, year))
+  }
 
   var groups = List<Frozen<Group>>()
   by_origin = releases.group_by(release => origin_of(release.value, year))
@@ -289,18 +303,22 @@ fn outcome_of(week: Week, sample: Sample, groups: [Frozen<Group>]) -> Outcome {
     }
   }
 
-  estimates =
-    groups.map(group => estimate(group, sample, week.caught, own_tags.get(group.origin) else 0))
+  estimates = groups.map(group => estimate(group, sample, week, own_tags.get(group.origin) else 0))
   :estimated(estimates, fraction.remainder(week.caught, estimates.map(found => found.fish)))
 }
 
-fn estimate(group: Frozen<Group>, sample: Sample, week_caught: Count, week_tags: Size) -> Estimate {
+fn estimate(group: Frozen<Group>, sample: Sample, week: Week, week_tags: Size) -> Estimate {
   claim result.group == group
-  claim result.week_tags == week_tags and is_scaled(result, sample, week_caught)
+  claim result.week_tags == week_tags and is_scaled(result, sample, week)
 
   sample_factor = Fraction.of(sample.caught, sample.sampled)
   read_factor = Fraction.of(sample.tags_found, sample.tags_read)
-  week_share = Fraction.of(week_caught, sample.caught)
+
+  // The pool's inspected fish go by where the group's tags were found, and the rest by uninspected
+  // catch. Both parts are multiplied by the group's tags, to keep them whole.
+  inspected = sample.sampled * week_tags
+  uninspected = i128(week.caught - week.sampled) * group.tags
+  week_share = Fraction.of(inspected + uninspected, sample.caught * group.tags)
   fish =
     fraction.product(group.tags, [sample_factor, read_factor, group.release_factor, week_share])
   Estimate { group, week_tags, sample_factor, read_factor, week_share, fish }
@@ -358,14 +376,17 @@ pub spec fn is_outcome_for(outcome: Outcome, week: Week, sample: Sample) -> Bool
   if week.caught > 0 and week.sampled == 0 { return outcome is :unknown(:not_sampled) }
   if sample.tags_found > 0 and sample.tags_read == 0 { return outcome is :unknown(:no_tag_read) }
   outcome is :estimated(estimates, _)
-    and every found in estimates { is_scaled(found, sample, week.caught) }
+    and every found in estimates { is_scaled(found, sample, week) }
 }
 
 // Whether an estimate's factors are those of the sample, and it's exactly its tags times them.
-pub spec fn is_scaled(found: Estimate, sample: Sample, week_caught: Int) -> Bool {
+pub spec fn is_scaled(found: Estimate, sample: Sample, week: Week) -> Bool {
   found.sample_factor.equals(sample.caught, sample.sampled)
     and found.read_factor.equals(sample.tags_found, sample.tags_read)
-    and found.week_share.equals(week_caught, sample.caught)
+    and found.week_share.equals(
+      sample.sampled * found.week_tags + (week.caught - week.sampled) * found.group.tags,
+      sample.caught * found.group.tags,
+    )
     and found.fish.is_product(found.group.tags, [
       found.sample_factor,
       found.read_factor,
@@ -378,6 +399,9 @@ pub spec fn is_scaled(found: Estimate, sample: Sample, week_caught: Int) -> Bool
 pub spec fn are_groups_of(groups: [Frozen<Group>], pool: [Week]) -> Bool {
   groups.all_distinct(group => group.origin)
     and groups.sum(group => group.tags) == pool.sum(week => tags_read(week))
+    and (every origin: Origin {
+      groups.any(group => group.origin == origin) or pool.sum(week => tags_from(week, origin)) == 0
+    })
     and (every group in groups { are_codes_of(group.value, pool) })
     and (every group in groups {
       is_mean_factor(group.release_factor, group.codes, group.tags)

@@ -43,9 +43,13 @@ test "releases of one hatchery and age each keep their own untagged share" {
   expect expanded(["1,100,100"], ["1,A", "1,B", "1,A"]) == ["Cedar3=28/3 rest=272/3"]
 }
 
-test "a pool's fish are shared among its weeks by their catch" {
+test "a pool's fish are shared by where its tags were found, and by uninspected catch" {
   expect expanded(["1,300,10", "2,100,90"], ["2,D", "1,unreadable"])
-    == ["Alder3=6 rest=294", "Alder3=2 rest=98"]
+    == ["Alder3=29/5 rest=1471/5", "Alder3=11/5 rest=489/5"]
+}
+
+test "a week's own tags can take it over its catch" {
+  expect expanded(["1,2,2", "2,998,98"], ["1,A"]) == ["Cedar3=4 rest=-2", "Cedar3=36 rest=962"]
 }
 
 test "catch that nobody sampled is unknown, even between well sampled weeks" {
@@ -65,7 +69,7 @@ test "an estimate isn't cut down to fit the catch" {
 type Amount = Int where it >= 0
 
 // Counts of any size that the files allow, with the earliest brood and the latest catch.
-test "no estimate is negative, and together they cover the tags in hand" (
+test "each week's estimate covers its tags in hand, and together they cover all" (
   first: Amount,
   second: Amount,
   untagged: Amount,
@@ -93,7 +97,7 @@ test "no estimate is negative, and together they cover the tags in hand" (
   var fish = Fraction.of(0)
   for week in results {
     expect week.estimates().map(found => found.group.origin.age) == [8999]
-    expect not week.estimates()[0].fish.is_negative()
+    expect not week.estimates()[0].fish.is_less_than(Fraction.of(week.estimates()[0].week_tags))
     fish = fish.plus(week.estimates()[0].fish)
   }
 

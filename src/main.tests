@@ -27,10 +27,10 @@ test "estimates are printed with their factors" with scenarios {
   with_tool(() => {
     expect run_command("r c t") == CommandResult {
       stdout: table_of([
-        "7,coho,2026,1,hatchery,Cedar,3,26.67,,300,10,1,2,400,90,3,2,1,2,4.4444,1.5000,2.6667,0.7500,A (1 x 4.0000) B (1 x 1.3333)",
-        "7,coho,2026,1,unassigned,,,273.33,,300,10,1,2,400,90,3,2,,,,,,,",
-        "7,coho,2026,2,hatchery,Cedar,3,8.89,,100,80,1,2,400,90,3,2,1,2,4.4444,1.5000,2.6667,0.2500,A (1 x 4.0000) B (1 x 1.3333)",
-        "7,coho,2026,2,unassigned,,,91.11,,100,80,1,2,400,90,3,2,,,,,,,",
+        "7,coho,2026,1,hatchery,Cedar,3,29.78,,300,10,1,2,400,90,3,2,1,2,4.4444,1.5000,2.6667,0.8375,A (1 x 4.0000) B (1 x 1.3333)",
+        "7,coho,2026,1,unassigned,,,270.22,,300,10,1,2,400,90,3,2,,,,,,,",
+        "7,coho,2026,2,hatchery,Cedar,3,5.78,,100,80,1,2,400,90,3,2,1,2,4.4444,1.5000,2.6667,0.1625,A (1 x 4.0000) B (1 x 1.3333)",
+        "7,coho,2026,2,unassigned,,,94.22,,100,80,1,2,400,90,3,2,,,,,,,",
         "7,coho,2026,3,unknown,,,70.00,not_sampled,70,0,3,3,70,0,0,0,,,,,,,",
       ]),
     }
@@ -71,10 +71,10 @@ test "--totals follows --exact and --min-rate" with scenarios {
   with_tool(() => {
     expect run_command("r c t --totals --exact --min-rate 30").stdout.lines() == [
       "species,year,week,result,hatchery,age,fish,notes",
-      "coho,2026,1,hatchery,Cedar,3,80/3,thin",
-      "coho,2026,1,unassigned,,,820/3,thin",
-      "coho,2026,2,hatchery,Cedar,3,80/9,thin",
-      "coho,2026,2,unassigned,,,820/9,thin",
+      "coho,2026,1,hatchery,Cedar,3,268/9,thin",
+      "coho,2026,1,unassigned,,,2432/9,thin",
+      "coho,2026,2,hatchery,Cedar,3,52/9,thin",
+      "coho,2026,2,unassigned,,,848/9,thin",
       "coho,2026,3,unknown,,,70,not_sampled",
     ]
   })

@@ -173,8 +173,11 @@ fn model_rows(week: Week, pool: [Week], style: Style) -> List<Row> {
 
   var by_source = Map<Text, Ratio>(), rest = ratio(week.caught, 1)
   for code in codes {
-    top = week.caught * found_in(pool) * (code.tagged + code.untagged)
-    bottom = sampled_in(pool) * codes.size * code.tagged
+    share = week_share(week, pool, code.source(week))
+    Ratio { top, bottom } = ratio(
+      caught_in(pool) * found_in(pool) * (code.tagged + code.untagged) * share.top,
+      sampled_in(pool) * codes.size * code.tagged * share.bottom,
+    )
     edit fish = by_source.get_or_insert(code.source(week), ratio(0, 1))
     fish = fish.plus(top, bottom)
     rest = rest.plus(-top, bottom)
@@ -185,6 +188,13 @@ fn model_rows(week: Week, pool: [Week], style: Style) -> List<Row> {
   })
 
   estimates + [Row { week, pool, source: "unassigned,,", fish: rest }]
+}
+
+fn week_share(week: Week, pool: [Week], source: Str) -> Ratio {
+  week_tags = codes_in([week]).count(code => code.source(week) == source)
+  pool_tags = codes_in(pool).count(code => code.source(week) == source)
+  fish = ratio(sampled_in(pool) * week_tags, pool_tags).plus(week.caught - week.sampled, 1)
+  ratio(fish.top, fish.bottom * caught_in(pool))
 }
 
 fn factors(week: Week, pool: [Week], source: Str, style: Style) -> Text {
@@ -199,7 +209,7 @@ fn factors(week: Week, pool: [Week], source: Str, style: Style) -> Text {
     ratio(caught_in(pool), sampled_in(pool)),
     ratio(found_in(pool), codes_in(pool).size),
     mean,
-    ratio(week.caught, caught_in(pool)),
+    week_share(week, pool, source),
   ]
   listed = Code.all.filter(code => codes.has(code)).map(code => {
     tags = codes.count(other => other == code)
