@@ -40,6 +40,8 @@
 5. Every fish that was caught is accounted for: a week's rows add up to its catch.
 6. Records that contradict each other give no estimates, and I'm told which lines to mend.
 7. A hatchery and age never gets fewer fish in a week than the tags read from it in that week.
+8. For each hatchery and age, a pool's weeks add up to exactly
+   `pool_tags × sample_factor × read_factor × release_factor`.
 
 ## Other rules
 

@@ -80,6 +80,11 @@ pub fn expand(weeks: [Week], min_rate: Percent) -> List<WeekResult> {
   // No hatchery and age gets fewer fish in a week than the tags that were read from it there.
   claim every at, week in weeks { covers_tags(result[at].estimates(), week) }
 
+  // Sharing a pool's fish among its weeks neither makes nor loses any.
+  claim every pool in pooling.pool_weeks(weeks, min_rate) {
+    is_shared_out(result[pool.start..pool.end])
+  }
+
   var results = List<WeekResult>()
   pools = pooling.pool_weeks(weeks, min_rate)
   for done, pool in pools {
@@ -93,6 +98,10 @@ pub fn expand(weeks: [Week], min_rate: Percent) -> List<WeekResult> {
     invariant every at, found in results { covers_tags(found.estimates(), weeks[at]) }
     invariant every pool_done in pools[..done] {
       pool_done.end <= results.size and is_expanded(results, weeks, pool_done, min_rate)
+    }
+
+    invariant every pool_done in pools[..done] {
+      is_shared_out(results[pool_done.start..pool_done.end])
     }
 
     proof pool_has_one_year(weeks, pool)
@@ -125,6 +134,8 @@ fn expand_pool(weeks: [Week], min_rate: Percent) -> List<WeekResult> {
   claim every at, week in weeks { covers_tags(result[at].estimates(), week) } by {
     own_tags_are_covered(result[at], weeks, at, min_rate)
   }
+
+  claim is_shared_out(result)
 
   releases = weeks.flat_map(week => week.tags.filter_map(tag => tag.release))
   sample = Sample {
@@ -160,13 +171,16 @@ fn expand_pool(weeks: [Week], min_rate: Percent) -> List<WeekResult> {
 
   prove are_groups_of(groups, weeks)
 
-  weeks.map(week => WeekResult {
+  results = weeks.map(week => WeekResult {
     stratum: week.stratum,
     caught: week.caught,
     sampled: week.sampled,
     sample,
     outcome: outcome_of(week, sample, groups),
   })
+
+  proof shares_add_up(results, weeks, groups, sample, min_rate)
+  results
 }
 
 fn origin_of(release: Release, year: Year) -> Origin {
@@ -334,6 +348,25 @@ pub spec fn covers_tags(estimates: [Estimate], week: Week) -> Bool {
     fish_from(estimates, origin).top
       >= tags_from(week, origin) * fish_from(estimates, origin).bottom
   }
+}
+
+// Whether each hatchery and age's fish, over all of a pool's weeks, are exactly its tags times the
+// pool's three factors.
+pub spec fn is_shared_out(pool: [WeekResult]) -> Bool {
+  every week in pool {
+    every found in week.estimates() { is_pool_total(pool_fish(pool, found.group.origin), found) }
+  }
+}
+
+pub spec fn pool_fish(pool: [WeekResult], origin: Origin) -> Ratio {
+  fraction.sum_of(pool.map(week => fish_from(week.estimates(), origin)))
+}
+
+pub spec fn is_pool_total(fish: Ratio, found: Estimate) -> Bool {
+  factors = [found.sample_factor, found.read_factor, found.group.release_factor]
+  fish.bottom > 0
+    and fish.top * fraction.bottoms(factors)
+      == found.group.tags * fraction.tops(factors) * fish.bottom
 }
 
 // A hatchery and age that has no estimate gets no fish.

@@ -140,3 +140,175 @@ proof fn is_at_least(number: Fraction, top: Int, bottom: Int, least: Int) {
   require number.equals(top, bottom), bottom > 0, top >= least * bottom
   claim number.top() >= least * number.bottom()
 }
+
+// Whether `fish` is `parts` of the equal parts in which a group's fish are shared.
+spec fn is_weighted(fish: Ratio, parts: Int, group: Group, sample: Sample) -> Bool {
+  fish.bottom > 0
+    and fish.top * (sample.sampled * sample.tags_read * group.release_factor.bottom())
+      == parts * (sample.tags_found * group.release_factor.top()) * fish.bottom
+}
+
+proof fn shares_add_up(
+  results: [WeekResult],
+  pool: [Week],
+  groups: [Frozen<Group>],
+  sample: Sample,
+  min_rate: Int,
+) {
+  require results.size == pool.size,
+    is_sample_of(sample, pool, min_rate),
+    are_groups_of(groups, pool)
+  require pool.size == 1 or every week in pool { week.sampled > 0 }
+  require every at, week in pool { has_groups(results[at], week, groups, sample) }
+  claim is_shared_out(results)
+
+  prove every week in results {
+    every found in week.estimates() { is_pool_total(pool_fish(results, found.group.origin), found) }
+  } by {
+    counts_are_nested(pool, found.group.origin)
+    prove groups.has(found.group)
+    prove every other, own in pool {
+      is_weighted(
+        fish_from(results[other].estimates(), found.group.origin),
+        weight(own, found.group.value, sample),
+        found.group.value,
+        sample,
+      )
+    } by {
+      week_is_weighted(results[other], own, groups, found.group, sample)
+    }
+
+    weighted_sum(results, pool, found.group.value, sample)
+    sum_of_weights(pool, found.group.value, sample)
+    whole_weight(pool_fish(results, found.group.origin), found, sample)
+  }
+}
+
+spec fn has_groups(found: WeekResult, week: Week, groups: [Frozen<Group>], sample: Sample) -> Bool {
+  is_outcome_for(found.outcome, week, sample)
+    and if found.outcome is :estimated(estimates, _) {
+      estimates.map(one => one.group) == groups and has_own_tags(estimates, week)
+    } else {
+      true
+    }
+}
+
+proof fn week_is_weighted(
+  found: WeekResult,
+  week: Week,
+  groups: [Frozen<Group>],
+  group: Frozen<Group>,
+  sample: Sample,
+) {
+  require has_groups(found, week, groups, sample),
+    groups.has(group),
+    groups.all_distinct(one => one.origin)
+  require week.sampled > 0, sample.tags_read > 0, sample.caught > 0, group.tags > 0
+  claim is_weighted(
+    fish_from(found.estimates(), group.origin),
+    weight(week, group.value, sample),
+    group.value,
+    sample,
+  )
+
+  if groups.find(group) is some(at) {
+    prove found.estimates()[at].group == group
+    prove found.estimates().find_where(one => one.group.origin == group.origin) == at
+    estimate_by_weight(found.estimates()[at], week, sample)
+  }
+}
+
+proof fn weighted_sum(results: [WeekResult], pool: [Week], group: Group, sample: Sample) {
+  require results.size == pool.size
+  require every at, week in pool {
+    is_weighted(
+      fish_from(results[at].estimates(), group.origin),
+      weight(week, group, sample),
+      group,
+      sample,
+    )
+  }
+
+  claim is_weighted(
+    pool_fish(results, group.origin),
+    pool.sum(week => weight(week, group, sample)),
+    group,
+    sample,
+  )
+
+  if pool.size > 0 {
+    last = pool.size - 1
+    weighted_sum(results[..last], pool[..last], group, sample)
+    weights_add(
+      pool_fish(results[..last], group.origin),
+      fish_from(results[last].estimates(), group.origin),
+      pool_fish(results, group.origin),
+      pool[..last].sum(week => weight(week, group, sample)),
+      weight(pool[last], group, sample),
+      group,
+      sample,
+    )
+  }
+}
+
+proof fn weights_add(
+  a: Ratio,
+  b: Ratio,
+  both: Ratio,
+  a_parts: Int,
+  b_parts: Int,
+  group: Group,
+  sample: Sample,
+) {
+  require is_weighted(a, a_parts, group, sample), is_weighted(b, b_parts, group, sample)
+  require both.top == a.top * b.bottom + b.top * a.bottom, both.bottom == a.bottom * b.bottom
+  claim is_weighted(both, a_parts + b_parts, group, sample)
+}
+
+proof fn sum_of_weights(pool: [Week], group: Group, sample: Sample) {
+  claim pool.sum(week => weight(week, group, sample))
+    == sample.sampled * pool.sum(week => tags_from(week, group.origin))
+      + (pool.sum(week => week.caught) - pool.sum(week => week.sampled)) * group.tags
+
+  if pool.size > 0 { sum_of_weights(pool[..pool.size - 1], group, sample) }
+}
+
+proof fn whole_weight(fish: Ratio, found: Estimate, sample: Sample) {
+  require is_weighted(fish, sample.caught * found.group.tags, found.group.value, sample)
+  require found.sample_factor.equals(sample.caught, sample.sampled), sample.sampled > 0
+  require found.read_factor.equals(sample.tags_found, sample.tags_read), sample.tags_read > 0
+  claim is_pool_total(fish, found)
+
+  mean = found.group.release_factor
+  factors = [found.sample_factor, found.read_factor, mean]
+  prove fraction.tops(factors)
+      == found.sample_factor.top() * found.read_factor.top() * mean.top() by {
+    unfold fraction.tops(factors) 4
+  }
+
+  prove fraction.bottoms(factors)
+      == found.sample_factor.bottom() * found.read_factor.bottom() * mean.bottom() by {
+    unfold fraction.bottoms(factors) 4
+  }
+
+  tags = found.group.tags
+  use_factor(
+    found.sample_factor,
+    sample.caught,
+    sample.sampled,
+    fish.top * sample.tags_read * mean.bottom(),
+    tags * sample.tags_found * mean.top() * fish.bottom,
+  )
+  use_factor(
+    found.read_factor,
+    sample.tags_found,
+    sample.tags_read,
+    fish.top * found.sample_factor.bottom() * mean.bottom(),
+    tags * found.sample_factor.top() * mean.top() * fish.bottom,
+  )
+}
+
+proof fn use_factor(factor: Fraction, top: Int, bottom: Int, left: Int, right: Int) {
+  require factor.equals(top, bottom), bottom > 0, left * bottom == right * top
+  claim left * factor.bottom() == right * factor.top()
+}
