@@ -223,6 +223,41 @@ test "bad records give their lines, and no estimates" with scenarios {
   })
 }
 
+test "a recovery that is entered again in another case is refused" with scenarios {
+  with_tool(() => {
+    write_three_releases()
+    write_file("c", catches_file(["7B,coho,2026,36,400,100"]))
+    write_file("t", recoveries_file(["H1,7B,coho,2026,36,210101", "h1,7B,coho,2026,36,210101"]))
+    expect run_command("r c t") == CommandResult {
+      exit_code: 1,
+      stderr: "t:3: recovery_id h1 differs only in case from H1 at t:2\n",
+    }
+  })
+}
+
+test "a week that is entered again with its area in another case is refused" with scenarios {
+  with_tool(() => {
+    write_three_releases()
+    write_file("c", catches_file(["7B,coho,2026,36,400,100", "7b,coho,2026,36,400,100"]))
+    write_file("t", recoveries_file(["H1,7B,coho,2026,36,210101"]))
+    expect run_command("r c t") == CommandResult {
+      exit_code: 1,
+      stderr: "c:3: area 7b differs only in case from 7B at c:2\n",
+    }
+  })
+}
+
+test "two spellings in two files are refused, with both files' names" with scenarios {
+  with_tool(() => {
+    write_file("c", catches_file(["7,Coho,2026,36,400,100"]))
+    write_file("t", recoveries_file([]))
+    expect run_command("r c t") == CommandResult {
+      exit_code: 1,
+      stderr: "c:2: species Coho differs only in case from coho at r:2\n",
+    }
+  })
+}
+
 test "a wrong command line or an unreadable file ends with 2" with scenarios {
   with_tool(() => {
     expect run_command("r c x")
