@@ -1,6 +1,7 @@
 // Links each recovered tag to its release, and to the week's catch that it was found in.
 part proofs/linking
 
+import ./names
 import ./records { Catch, Count, Records, Recovery, Refusal, Release, Stratum }
 import ./sheet { Mistake, Problem }
 
@@ -16,8 +17,9 @@ pub data Season { weeks: List<Week>, repeats: List<Recovery> }
 
 // Returns the weeks in order of area, species and time.
 pub fn link(records: Records) -> Season {
-  // Records are refused if they contradict each other, and for no other reason.
-  claim succeeds == are_consistent(records)
+  // Records are refused if they contradict each other, or type a name in two ways, and for no other
+  // reason.
+  claim succeeds == (are_consistent(records) and names.are_unambiguous(records))
 
   // There's one week for each catch record, with that record's counts, and the weeks are in order.
   claim if succeeds {
