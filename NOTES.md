@@ -20,9 +20,6 @@
    a record. That refuses some honest notes. It can also miss quotes in two different columns, if
    the lines that they join happen to make a valid row or header. Refusing every cell that spans
    lines would close that gap, and refuse all such notes. Should it?
-7. **Are `H1` and `h1` one recovery, and `7B` and `7b` one area?** Names must match exactly, so a row
-   that is entered again in another case counts twice, with no warning. So does one that differs by
-   an invisible character. Should names that differ only like that be refused?
 8. **Are two rows one recovery if only an ignored column differs,** such as the fish's length? They
    count once, with a warning, though they could be two fish with one id. Should they be refused?
 9. **Should an area such as `8-2` or `07` be protected from a spreadsheet?** It is written as it is,
@@ -42,11 +39,15 @@
 7. A hatchery and age never gets fewer fish in a week than the tags read from it in that week.
 8. For each hatchery and age, a pool's weeks add up to exactly
    `pool_tags × sample_factor × read_factor × release_factor`.
+9. In accepted records, no two names of one kind differ only in the case of A to Z.
 
 ## Other rules
 
-- Names, ids and tag codes must match exactly, apart from the spaces around them. So `Coho` isn't
-  `coho`, and `050311` isn't `50311`. Column names and the word `unreadable` may be in any case.
+- Names must match exactly, apart from the spaces around them, so `050311` isn't `50311`. Column
+  names and the tag code `unreadable` may be in any case.
+- Two spellings that differ only in case are a contradiction, and are reported before the others.
+  Each extra spelling gets one message, at its first line, which also gives the first spelling's
+  file and line. Releases come first, then catches, then recoveries. Different kinds never clash.
 - A header is refused if it names a column twice, unless that's one of the columns that are ignored.
 - A blank cell is refused, and never read as zero or as unreadable. A wholly blank row is skipped.
 - Counts are whole numbers without separators, years have four digits, and a release has at least

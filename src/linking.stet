@@ -82,7 +82,13 @@ pub fn link(records: Records) -> Season {
   }
 
   check_numbers_tagged(records.releases, tally.counted, edit problems)
-  if not problems.is_empty() { fail Refusal { problems } }
+
+  // A second spelling may be the cause of other problems, so it's reported first.
+  clashes = names.clashes(records)
+  if not clashes.is_empty() or not problems.is_empty() {
+    fail Refusal { problems: clashes + problems }
+  }
+
   prove every record in records.catches {
     any week in tally.weeks.values() { is_week_of(week, record) }
   }

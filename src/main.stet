@@ -46,6 +46,11 @@ fn read_season(options: Options) -> linking.Season {
   )
 }
 
+fn message_of(problem: sheet.Problem, options: Options) -> Text {
+  other = problem.other else return problem.message
+  "{problem.message} at {options.file(other.file).text()}:{other.line}"
+}
+
 fn log_at(file: cli.File, line: Int, message: Str) {
   Log.line(system.unquoted_line("{file.text()}:{line}: {message}"))
 }
@@ -83,7 +88,7 @@ fn main() -> u8 {
       io.Error(error) => return io.report(2, "expand-tags: {error}")
       records.Refusal(refusal) => {
         for problem in refusal.problems {
-          log_at(options.file(problem.file), problem.line, problem.message)
+          log_at(options.file(problem.file), problem.line, message_of(problem, options))
         }
 
         return 1

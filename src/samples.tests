@@ -24,4 +24,7 @@ pub fn problems_of<T>(attempt: fn() -> T fails records.Refusal) -> List<Text> {
   []
 }
 
-fn describe(problem: Problem) -> Text { "{problem.file.name}:{problem.line}: {problem.message}" }
+fn describe(problem: Problem) -> Text {
+  other = problem.other.map(place => " at {place.file.name}:{place.line}") else ""
+  "{problem.file.name}:{problem.line}: {problem.message}{other}"
+}

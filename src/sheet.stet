@@ -4,8 +4,11 @@ import unicode
 
 pub type Kind = releases | catches | recoveries
 
-// Something to mend, on a line of one of the three files.
-pub data Problem { file: Kind, line: Int, message: Text }
+pub data Place { file: Kind, line: Int }
+
+// Something to mend, on a line of one of the three files. If it's at odds with a line that may be
+// in another file, that's `other`, to be named after the message.
+pub data Problem { file: Kind, line: Int, message: Text, other: Place? = none }
 
 // What is wrong with one row.
 pub data Mistake { message: Text }
