@@ -258,6 +258,21 @@ test "two spellings in two files are refused, with both files' names" with scena
   })
 }
 
+test "a recovery that is entered again with a zero-width space is refused" with scenarios {
+  with_tool(() => {
+    write_three_releases()
+    write_file("c", catches_file(["7B,coho,2026,36,400,100"]))
+    write_file("t", recoveries_file([
+      "H1,7B,coho,2026,36,210101",
+      "H1\u{200b},7B,coho,2026,36,210101",
+    ]))
+    expect run_command("r c t") == CommandResult {
+      exit_code: 1,
+      stderr: "t:3: recovery_id has an invisible character, U+200B\n",
+    }
+  })
+}
+
 test "a wrong command line or an unreadable file ends with 2" with scenarios {
   with_tool(() => {
     expect run_command("r c x")
