@@ -49,6 +49,47 @@ test "names, ids and codes keep their case and zeros, and lose only the spaces a
   expect found.recoveries == [Recovery { line: 2, id: "0aB", stratum, tag_code: "05aB" }]
 }
 
+const one_of_each: [Str] = ["A,H,coho,2023,1,0", "7B,coho,2026,31,50,10", "a,7B,coho,2026,31,A"]
+
+// Each cell that holds a name, as its file, its position and its column.
+const name_cells: [(Int, Int, Str)] = [
+  (0, 0, "tag_code"),
+  (0, 1, "hatchery"),
+  (0, 2, "species"),
+  (1, 0, "area"),
+  (1, 1, "species"),
+  (2, 0, "recovery_id"),
+  (2, 1, "area"),
+  (2, 2, "species"),
+  (2, 5, "tag_code"),
+]
+
+fn problems_with_name(file: Int, position: Int, name: Str) -> List<Text> {
+  var rows = one_of_each.map(row => "{row}")
+  var cells = rows[file].split(',').map(cell => "{cell}")
+  cells[position] = "\"{name.replace(`"`, `""`)}\""
+  rows[file] = cells.join(",")
+  problems_of(() => records_of([rows[0]], [rows[1]], [rows[2]]))
+}
+
+// Tries all of Latin-1, and the characters around the other two. Line breaks have their own rule.
+test "a name is refused just if a control character, U+200B or U+FEFF is left once it's trimmed" {
+  (file, position, column) = each(name_cells)
+  for range in [(0, 0xff), (0x2000, 0x202f), (0xfefe, 0xff00)] {
+    for code in range.0..=range.1 {
+      if code == 10 or code == 13 { continue }
+      char = Char.of(u32(code)) else panic("these are characters")
+      is_invisible = code < 0x20 or 0x7f <= code <= 0x9f or code == 0x200b or code == 0xfeff
+      message = "{column} has an invisible character, U+{code.hex(4).upper_ascii()}"
+      refusal: List<Text> = ["{["releases", "catches", "recoveries"][file]}:2: {message}"]
+      for (name, is_inside) in [("x{char}y", true), (" {char}x", false), ("x{char} ", false)] {
+        is_refused = is_invisible and (is_inside or not char.is_space())
+        expect problems_with_name(file, position, name) == if is_refused { refusal } else { [] }
+      }
+    }
+  }
+}
+
 test "a negative count is refused" {
   range = `should be a whole number from 0 to 9223372036854775807, not "-1"`
   expect problems_of(
