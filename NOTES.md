@@ -48,6 +48,8 @@
 - Two spellings that differ only in case are a contradiction, and are reported before the others.
   Each extra spelling gets one message, at its first line, which also gives the first spelling's
   file and line. Releases come first, then catches, then recoveries. Different kinds never clash.
+- Tabs and Unicode's other white space count as spaces around a name, and are dropped. Inside a name,
+  a tab is a control character. The message gives the first invisible character's code point.
 - A header is refused if it names a column twice, unless that's one of the columns that are ignored.
 - A blank cell is refused, and never read as zero or as unreadable. A wholly blank row is skipped.
 - Counts are whole numbers without separators, years have four digits, and a release has at least

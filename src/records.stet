@@ -73,8 +73,8 @@ fn parse_release(row: Row) -> Release {
   Release {
     line: row.line(),
     tag_code,
-    hatchery: row.text("hatchery"),
-    species: row.text("species"),
+    hatchery: row.name("hatchery"),
+    species: row.name("species"),
     brood_year: parse_year(row, "brood_year"),
     tagged: row.number("tagged", 1),
     untagged: row.number("untagged", 0),
@@ -99,7 +99,7 @@ const recovery_columns: [Str] = ["recovery_id", "area", "species", "year", "week
 fn parse_recovery(row: Row) -> Recovery {
   Recovery {
     line: row.line(),
-    id: row.text("recovery_id"),
+    id: row.name("recovery_id"),
     stratum: parse_stratum(row),
     tag_code: parse_tag_code(row),
   }
@@ -107,8 +107,8 @@ fn parse_recovery(row: Row) -> Recovery {
 
 fn parse_stratum(row: Row) -> Stratum {
   Stratum {
-    area: row.text("area"),
-    species: row.text("species"),
+    area: row.name("area"),
+    species: row.name("species"),
     year: parse_year(row, "year"),
     week: row.number("week", 1, 54),
   }
@@ -118,6 +118,6 @@ fn parse_year(row: Row, column: Str) -> Year { row.number(column, 1000, 9999) }
 
 // Returns none for the word "unreadable".
 fn parse_tag_code(row: Row) -> Text? {
-  cell = row.text("tag_code")
+  cell = row.name("tag_code")
   if cell.equals_no_case_ascii("unreadable") { none } else { cell }
 }

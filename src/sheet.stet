@@ -18,11 +18,29 @@ pub type Row { names: [Text], reader: read csv.Reader }
 pub fn Row.line(self) -> Int { @reader.line }
 
 // Returns a cell without the spaces around it. A blank is never taken for a value.
-pub fn Row.text(self, column: Str) -> Text {
+fn Row.text(self, column: Str) -> Text {
   at = @names.find_where(name => name == column) else panic("`read_rows` checked the header")
   cell = unicode.trim(@reader.row[at])
   if cell.is_empty() { fail Mistake { message: "{column} is blank" } }
   cell
+}
+
+// A character that nobody can see would make one name into two.
+pub fn Row.name(self, column: Str) -> Text {
+  cell = @text(column)
+  for char in cell.chars {
+    if is_invisible(char) {
+      code = Int(char).hex(4).upper_ascii()
+      fail Mistake { message: "{column} has an invisible character, U+{code}" }
+    }
+  }
+
+  cell
+}
+
+// These are the control characters, the zero-width space and the byte-order mark.
+fn is_invisible(char: Char) -> Bool {
+  char is '\u{0}'..='\u{1f}' | '\u{7f}'..='\u{9f}' | '\u{200b}' | '\u{feff}'
 }
 
 pub fn Row.number(self, column: Str, low: Int, high: Int = Int.max_value()) -> Int {
