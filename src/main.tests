@@ -1,6 +1,6 @@
 // These tests run the real main on a simulated machine.
 import server/scenarios { CommandResult, run_command, start_command, write_file }
-import ./samples { catches_file, recoveries_file, releases_file }
+import ./samples { catches_file, recoveries_file, releases_file, spans_lines }
 
 // Runs a test's commands on a machine that has a small season in the files r, c and t.
 fn with_tool(scene: fn()) {
@@ -270,6 +270,26 @@ test "a recovery that is entered again with a zero-width space is refused" with 
       exit_code: 1,
       stderr: "t:3: recovery_id has an invisible character, U+200B\n",
     }
+  })
+}
+
+test "stray quotes in two different columns don't hide a row" with scenarios {
+  with_tool(() => {
+    write_three_releases()
+    write_file("c", catches_file(["7B,coho,2026,36,400,100"]))
+    header = "recovery_id,length,area,species,year,week,tag_code,note"
+    write_file("t", "{header}\nH1,28,7B,coho,2026,36,210101,\"dark\nH2,30\"\n")
+    expect run_command("r c t") == CommandResult { exit_code: 1, stderr: "t:2: {spans_lines}\n" }
+  })
+}
+
+test "an honest note of two lines is refused too" with scenarios {
+  with_tool(() => {
+    write_three_releases()
+    rows = "7B,coho,2026,36,400,100,calm\n7B,coho,2026,37,400,100,\"high wind\nboats in early\"\n"
+    write_file("c", "area,species,year,week,caught,sampled,note\n{rows}")
+    write_file("t", recoveries_file(["H1,7B,coho,2026,36,210101"]))
+    expect run_command("r c t") == CommandResult { exit_code: 1, stderr: "c:3: {spans_lines}\n" }
   })
 }
 

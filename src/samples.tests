@@ -2,6 +2,9 @@
 import ./records { Records }
 import ./sheet { Problem }
 
+pub const spans_lines =
+  "a cell must stay on one line, but a quote in this row takes in a line break"
+
 pub fn releases_file(rows: [Str]) -> Text {
   file("tag_code,hatchery,species,brood_year,tagged,untagged", rows)
 }
