@@ -1,5 +1,7 @@
 // Generates files as people keep them, and checks which records come out.
 
+import ./samples { spans_lines }
+
 const columns: [Str] = ["id", "area", "species", "year", "week", "code"]
 
 type SeparatorIndex = Int where 0 <= it <= 3
@@ -71,6 +73,58 @@ test "a file that is accepted has lost no record, whatever was typed in its note
 
   found = ids_in("{layout.line(columns, layout.typed(heading))}\n{written.join(ending.text)}\n")
   expect found is none or found == ids
+}
+
+// A line that was typed as far as its first `cells`, with a stray quote before or after one of
+// them.
+data Stray { cells: Position, quote_at: Position, is_opening: Bool }
+
+fn Stray.line(self, separator: Str, whole: [Str]) -> Text {
+  var cells = whole.first_items(@cells + 1).map(cell => "{cell}")
+  edit cell = cells[min(@quote_at, @cells)]
+  cell = if @is_opening { "\"{cell}" } else { "{cell}\"" }
+  cells.join(separator)
+}
+
+test "in an accepted file, each line is one record, whichever cells have stray quotes" (
+  layout: Layout,
+  second: Stray,
+  ending: Ending,
+) {
+  first = Stray { cells: 6, quote_at: each(0..7), is_opening: true }
+  header = columns + ["note"]
+  row = record_cells("0")[..] + ["dark"]
+  separator = layout.separator()
+  lines: List<Text> = each(
+    [first.line(separator, header), second.line(separator, row)],
+    [header.join(separator), first.line(separator, row), second.line(separator, row)],
+  )
+
+  found = ids_in(lines.join(ending.text))
+  expect found is none or found?.size == lines.size - 1
+}
+
+// The row may be the header, be blank but for the cell, be too short, or go on to a broken quote.
+test "a cell that spans lines is refused at the line where its row begins" (
+  layout: Layout,
+  ending: Ending,
+  blank_lines: Position,
+) {
+  header = "{layout.line(columns, "note")}\n"
+  above = "{each("", header)}{"\n".repeat(blank_lines)}"
+  cell = "\"{each("", "a")}{ending.text}{each("", "b")}\""
+  row = each(
+    layout.line(columns, cell),
+    layout.line(record_cells("0"), cell),
+    layout.line(["", "", "", "", "", ""], cell),
+    cell,
+    layout.line(record_cells("0"), "{cell}big\""),
+    layout.line(record_cells("0"), "{cell}{layout.separator()}\"big"),
+  )
+
+  var problems = List<Problem>()
+  _ = read_rows(:catches, "{above}{row}\n", columns, edit problems, found => found.text("id"))
+  expect problems == [Problem { file: :catches, line: above.count("\n") + 1, message: spans_lines }]
 }
 
 // A note or a heading as a spreadsheet holds it. Some have the separators of other kinds of file.
