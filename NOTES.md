@@ -15,11 +15,9 @@
    want otherwise.
 5. **What of a tag whose code is in no release record?** It could be a typing mistake or a missing
    release, and guessing would move other hatcheries' estimates. So the run is refused.
-6. **May a note in the records span lines?** Two stray quotes look just like one, and would hide the
-   rows between them. So such a note is allowed unless it has five or more separators, enough for
-   a record. That refuses some honest notes. It can also miss quotes in two different columns, if
-   the lines that they join happen to make a valid row or header. Refusing every cell that spans
-   lines would close that gap, and refuse all such notes. Should it?
+6. **Is a row blank if all it holds is a quoted line break?** Any cell that spans lines is to be
+   refused, and wholly blank rows are to be skipped. It's refused, since its lines aren't blank:
+   two ditto marks on otherwise empty lines of tabs look just like it.
 8. **Are two rows one recovery if only an ignored column differs,** such as the fish's length? They
    count once, with a warning, though they could be two fish with one id. Should they be refused?
 9. **Should an area such as `8-2` or `07` be protected from a spreadsheet?** It is written as it is,
@@ -39,7 +37,8 @@
 7. A hatchery and age never gets fewer fish in a week than the tags read from it in that week.
 8. For each hatchery and age, a pool's weeks add up to exactly
    `pool_tags × sample_factor × read_factor × release_factor`.
-9. In accepted records, no two names of one kind differ only in the case of A to Z.
+9. In accepted records, every line that isn't blank or the header is one record, and no two names
+   of one kind differ only in the case of A to Z.
 
 ## Other rules
 
@@ -60,10 +59,11 @@
 - Also refused: more fish sampled than caught, more tags than sampled fish, more recoveries of a code
   than fish tagged with it, a recovery in a week with no catch record, and a tag whose release is of
   another species or a later brood year.
-- A quoted cell may span lines, but is refused if it also has five or more separators, even in the
-  header. Two ditto marks in a column look like that, and would hide the rows between them.
-- Bad rows in all three files are reported together, but a file is only read as far as a broken
-  quote or a row of the wrong length. Contradictions are reported once all the rows can be read.
+- A cell spans lines if it has an LF or a CR. It's refused at the line where its row begins, and so
+  is a broken quote.
+- Bad rows in all three files are reported together, but a file is only read as far as a bad header,
+  a broken quote or a one-line row of the wrong length. Contradictions are reported once all the
+  rows can be read.
 - If both neighbors give a thin pool the same rate, it joins the earlier.
 - A week that is missing from the catches, or has a catch of 0, separates the weeks on either side.
   A week with a catch of 0 is reported as 0 fish unassigned.

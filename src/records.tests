@@ -1,4 +1,6 @@
-import ./samples { catches_file, problems_of, records_of, recoveries_file, releases_file }
+import ./samples {
+  catches_file, problems_of, records_of, recoveries_file, releases_file, spans_lines,
+}
 
 fn parse_catches(text: Str) -> List<Catch> {
   parse(releases_file([]), text, recoveries_file([])).catches
@@ -155,36 +157,41 @@ fn ids_with_notes(notes: [Str], separator: Str = ",") -> List<Text> {
 test "ditto marks don't hide the rows between them" {
   notes: List<Str> = each(["dock", `"`, `"`], ["dock", `"big`, "", `about 30"`])
   expect problems_of(() => ids_with_notes(notes, each(",", ";", "\t", "|")))
-    == ["recoveries:3: a quote that opens here takes in the rows after it"]
+    == ["recoveries:3: {spans_lines}"]
 }
 
 test "stray quotes don't hide rows among ragged lines" {
   between = each("\nc,7,coho,2026,31,A\n", "\n,,\n", "\nc,7,coho,2026,31,A,thin, dark\n", "\r")
   rows = "a,7,coho,2026,31,A,\"{between}b,7,coho,2026,31,A,\"\n"
   text = "recovery_id,area,species,year,week,tag_code,notes\n{rows}"
-  expect problems_of(() => parse_recoveries(text))
-    == ["recoveries:2: a quote that opens here takes in the rows after it"]
+  expect problems_of(() => parse_recoveries(text)) == ["recoveries:2: {spans_lines}"]
 }
 
 test "a stray quote doesn't hide rows if its note has a comma" {
   expect problems_of(() => ids_with_notes([`"big, dark`, "", `about 30"`]))
-    == ["recoveries:2: a quote that opens here takes in the rows after it"]
+    == ["recoveries:2: {spans_lines}"]
 }
 
 test "a stray quote in the header doesn't hide rows" {
   text = "recovery_id,area,species,year,week,tag_code,\"notes\na,7,coho,2026,31,A,30\"\n"
-  expect problems_of(() => parse_recoveries(text))
-    == ["recoveries:1: a quote that opens here takes in the rows after it"]
+  expect problems_of(() => parse_recoveries(text)) == ["recoveries:1: {spans_lines}"]
 }
 
-test "a quoted note may have separators and line breaks" {
-  expect ids_with_notes(["\"thin,\ndark\"", "\"two\nlines\"", `"a,b,c,d,e,f,g"`]) == ["0", "1", "2"]
+test "a quoted note may have separators" {
+  expect ids_with_notes([`"thin, dark"`, `"a,b,c,d,e,f,g"`]) == ["0", "1"]
 }
 
-test "a note that spans lines may have four separators, but not the five of a record" {
-  expect ids_with_notes(["\"a,b,c,\nd,e\""]) == ["0"]
-  expect problems_of(() => ids_with_notes(["\"a,b,c,\nd,e,f\""]))
-    == ["recoveries:2: a quote that opens here takes in the rows after it"]
+test "every note that spans lines is refused, however few its separators" {
+  notes: [Str] = ["\"thin,\ndark\"", "\"two\nlines\"", "\"a,b,c,\nd,e\"", "\"a,b,c,\nd,e,f\""]
+  expect problems_of(() => ids_with_notes(notes))
+    == [2, 4, 6, 8].map(line => "recoveries:{line}: {spans_lines}")
+}
+
+test "a broken quote isn't taken for the cell that spans lines in the row before it" {
+  broken = each(`"b`, `b"`, `"b"b`)
+  problems = problems_of(() => records_of(recoveries: ["a,7,coho,2026,31,\"A\nB\"", broken]))
+  expect problems.size == 2 and problems[0] == "recoveries:2: {spans_lines}"
+  expect problems[1].starts_with("recoveries:4: ") and not problems[1].contains(spans_lines)
 }
 
 test "a blank row is skipped, whatever its length and wherever it is" {

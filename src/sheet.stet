@@ -60,27 +60,30 @@ pub fn read_rows<T: Owned>(
   edit problems: List<Problem>,
   parse: fn(Row) -> T fails Mistake,
 ) -> List<T> {
-  var records = List<T>()
+  var records = List<T>(), reader = csv.reader(text, separator_of(text, columns))
   {
-    separator = separator_of(text, columns)
-    var reader = csv.reader(text, separator)
     names = read_header(edit reader)
-    fault = quote_mistake(reader.row, separator, columns) else header_mistake(names, columns)
+    fault: Text? = if spans_lines(reader.row) {
+      one_line_rule
+    } else {
+      header_mistake(names, columns)
+    }
+
     if fault is some(message) {
       problems.push(Problem { file, line: reader.line, message })
       return records
     }
 
     while next_row(edit reader) {
+      if spans_lines(reader.row) {
+        problems.push(Problem { file, line: reader.line, message: one_line_rule })
+        continue
+      }
+
       if reader.row.size != names.size {
         message = "a row has a different number of cells than the header"
         problems.push(Problem { file, line: reader.line, message })
         break
-      }
-
-      if quote_mistake(reader.row, separator, columns) is some(message) {
-        problems.push(Problem { file, line: reader.line, message })
-        continue
       }
 
       record = parse(Row { names, reader }) catch Mistake(mistake) {
@@ -91,7 +94,9 @@ pub fn read_rows<T: Owned>(
       records.push(record)
     }
   } catch csv.ParseError(error) {
-    problems.push(Problem { file, line: error.line, message: "{error.kind.message()}" })
+    // If an earlier quote ran on into the line that broke, that's the one to mend.
+    message: Text = if error.line > reader.line { one_line_rule } else { "{error.kind.message()}" }
+    problems.push(Problem { file, line: reader.line, message })
   }
 
   records
@@ -119,9 +124,11 @@ fn read_header(edit reader: csv.Reader) -> List<Text> {
 }
 
 // Moves to the next row that isn't blank. Spreadsheets save a cleared row as a line of separators.
+// A row that spans lines isn't blank, since ditto marks between tabs would look like one.
 fn next_row(edit reader: csv.Reader) -> Bool {
   while reader.next() {
-    if reader.row.any(cell => not unicode.trim(cell).is_empty()) { return true }
+    is_blank = reader.row.all(cell => unicode.trim(cell).is_empty())
+    if not is_blank or spans_lines(reader.row) { return true }
   }
 
   false
@@ -136,14 +143,8 @@ fn header_mistake(names: [Text], columns: [Str]) -> Text? {
   if missing.is_empty() { none } else { "the header lacks {missing.join(", ")}" }
 }
 
-// Two stray quotes in one column, such as ditto marks, turn the rows between them into one cell.
-// That's valid CSV, and only shows in the cell's having enough separators for a record. Hidden rows
-// may be of any length, so no exact number can be expected.
-fn quote_mistake(cells: [Text], separator: csv.Separator, columns: [Str]) -> Text? {
-  hides_rows = cells.any(cell => {
-    spans_lines = cell.has('\n') or cell.has('\r')
-    spans_lines and cell.split(separator).count() >= columns.size
-  })
+// Two stray quotes, such as ditto marks, turn the lines between them into one cell. That's valid
+// CSV, and can't be told from an honest note, so no cell may span lines.
+fn spans_lines(cells: [Text]) -> Bool { cells.any(cell => cell.has('\n') or cell.has('\r')) }
 
-  if hides_rows { "a quote that opens here takes in the rows after it" } else { none }
-}
+const one_line_rule = "a cell must stay on one line, but a quote in this row takes in a line break"

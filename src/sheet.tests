@@ -1,6 +1,6 @@
 // Generates files as people keep them, and checks which records come out.
 
-import ./samples { spans_lines }
+import ./samples
 
 const columns: [Str] = ["id", "area", "species", "year", "week", "code"]
 
@@ -104,27 +104,45 @@ test "in an accepted file, each line is one record, whichever cells have stray q
   expect found is none or found?.size == lines.size - 1
 }
 
-// The row may be the header, be blank but for the cell, be too short, or go on to a broken quote.
+fn problems_in(text: Str) -> List<(Int, Text)> {
+  var problems = List<Problem>()
+  _ = read_rows(:catches, text, columns, edit problems, row => row.text("id"))
+  problems.map(problem => (problem.line, problem.message))
+}
+
+// The row may be the header or come before it, be blank but for the cell, or be too short.
 test "a cell that spans lines is refused at the line where its row begins" (
   layout: Layout,
   ending: Ending,
   blank_lines: Position,
 ) {
   header = "{layout.line(columns, "note")}\n"
-  above = "{each("", header)}{"\n".repeat(blank_lines)}"
+  (top, below) = each(("", header[..]), (header[..], ""))
+  above = "{top}{"\n".repeat(blank_lines)}"
   cell = "\"{each("", "a")}{ending.text}{each("", "b")}\""
   row = each(
     layout.line(columns, cell),
     layout.line(record_cells("0"), cell),
     layout.line(["", "", "", "", "", ""], cell),
     cell,
-    layout.line(record_cells("0"), "{cell}big\""),
-    layout.line(record_cells("0"), "{cell}{layout.separator()}\"big"),
   )
 
-  var problems = List<Problem>()
-  _ = read_rows(:catches, "{above}{row}\n", columns, edit problems, found => found.text("id"))
-  expect problems == [Problem { file: :catches, line: above.count("\n") + 1, message: spans_lines }]
+  expect problems_in("{above}{row}\n{below}") == [(above.count("\n") + 1, "{samples.spans_lines}")]
+}
+
+// A lone CR doesn't begin a new line's number, so there the broken quote is on the row's own line.
+test "a row that runs on into a broken quote is refused at the line where it begins" (
+  layout: Layout,
+  ending: Ending,
+) {
+  (rest, broken) = each(
+    (`big"`, "there's text after a cell's closing quote"),
+    (`,30"`, "an unquoted cell contains a quote"),
+    (`,"big`, "a quote isn't closed"),
+  )
+  note = "\"dark{ending.text}\"{rest.replace(",", layout.separator())}"
+  text = "{layout.line(columns, "note")}\n{layout.line(record_cells("0"), note)}\n"
+  expect problems_in(text) == [(2, "{if ending is :cr { broken } else { samples.spans_lines }}")]
 }
 
 // A note or a heading as a spreadsheet holds it. Some have the separators of other kinds of file.
@@ -135,11 +153,10 @@ table Note   | text: Str {
   bar        | "net|troll"
   tab        | "net\ttroll"
   inches     | `30"`
-  two_lines  | "thin,\ndark"
 }
 
 fn Layout.saved(self, note: Note) -> Text {
-  needs_quotes = [@separator(), `"`, "\n"].any(mark => note.text.contains(mark))
+  needs_quotes = [@separator(), `"`].any(mark => note.text.contains(mark))
   if needs_quotes { "\"{note.text.replace(`"`, `""`)}\"" } else { note.text }
 }
 
