@@ -2,27 +2,9 @@
 
 ## Open questions about the spec
 
-1. **Should a week that nobody sampled borrow from its neighbors?** It is the thinnest week of
-   all, but the spec calls unsampled catch unknown. So it is never pooled, and the weeks on either
-   side of it aren't adjacent.
-2. **How thin is too thin?** The spec gives no number. The default is under 20% of the catch, the
-   usual target for coded-wire tags, and the user can change it. If a whole run of weeks is under
-   it, the run becomes one pool and is marked as thin. Should there be a longest pool? Pools are
-   also formed in order, and aren't always the shortest. Equal catches sampled at 35, 5, 40 and 1%
-   make one pool, though two pairs would each reach 20%. Should it look for the most pools?
-3. **Is the last week of a year adjacent to the first of the next?** Agencies number their weeks
-   differently, and ages change at the new year, so pools stay within a year. A winter fishery may
-   want otherwise.
-5. **What of a tag whose code is in no release record?** It could be a typing mistake or a missing
-   release, and guessing would move other hatcheries' estimates. So the run is refused.
-6. **Is a row blank if all it holds is a quoted line break?** Any cell that spans lines is to be
+1. **Is a row blank if all it holds is a quoted line break?** Any cell that spans lines is to be
    refused, and wholly blank rows are to be skipped. It's refused, since its lines aren't blank:
    two ditto marks on otherwise empty lines of tabs look just like it.
-8. **Are two rows one recovery if only an ignored column differs,** such as the fish's length? They
-   count once, with a warning, though they could be two fish with one id. Should they be refused?
-9. **Should an area such as `8-2` or `07` be protected from a spreadsheet?** It is written as it is,
-   so a spreadsheet may turn it into a date or a number. A `'` before it would stop that, but Excel
-   shows the `'`.
 
 ## Rules that must always hold
 
@@ -54,22 +36,25 @@
 - Counts are whole numbers without separators, years have four digits, and a release has at least
   one tagged fish.
 - A recovery id is unique across all areas and years. Two rows with one id are refused if their
-  area, species, year, week or tag code differs.
+  area, species, year, week or tag code differs. Rows that differ only in ignored columns are one
+  recovery, with a warning.
 - Two rows for one tag code, or for one area, species and week, are refused even if they agree.
 - Also refused: more fish sampled than caught, more tags than sampled fish, more recoveries of a code
-  than fish tagged with it, a recovery in a week with no catch record, and a tag whose release is of
-  another species or a later brood year.
+  than fish tagged with it, a recovery in a week with no catch record, a tag code that no release
+  has, and a tag whose release is of another species or a later brood year.
 - A cell spans lines if it has an LF or a CR. It's refused at the line where its row begins, and so
   is a broken quote.
 - Bad rows in all three files are reported together, but a file is only read as far as a bad header,
   a broken quote or a one-line row of the wrong length. Contradictions are reported once all the
   rows can be read.
+- There is no longest pool, and since pools form in order, they aren't always the shortest possible.
 - If both neighbors give a thin pool the same rate, it joins the earlier.
-- A week that is missing from the catches, or has a catch of 0, separates the weeks on either side.
-  A week with a catch of 0 is reported as 0 fish unassigned.
+- A week that is missing from the catches, has a catch of 0 or wasn't sampled separates the weeks on
+  either side. A week with a catch of 0 is reported as 0 fish unassigned.
 - Rows are sorted by area (as text), species, year, week, hatchery and age.
 - With `--totals`, a row has the notes of every area for that species and week.
 - Halves round away from zero, and each row is rounded by itself, so printed rows may not add up to
   the last decimal.
 - Without `--exact`, the output is written for a spreadsheet: a cell that could run as a formula
   gets a `'`, a row with a minus sign may be quoted, and text that isn't ASCII gets a byte-order mark.
+  An area such as `8-2` is written as it is, though a spreadsheet may take it for a date.
