@@ -26,10 +26,8 @@ proof fn estimate_by_weight(found: Estimate, week: Week, sample: Sample) {
   }
 
   prove fraction.bottoms(factors)
-      == found.sample_factor.bottom() * found.read_factor.bottom() * mean.bottom()
-        * found.week_share.bottom() by {
-    unfold fraction.bottoms(factors) 5
-  }
+    == found.sample_factor.bottom() * found.read_factor.bottom() * mean.bottom()
+      * found.week_share.bottom()
 
   swap_factor(
     found.fish,
@@ -38,14 +36,6 @@ proof fn estimate_by_weight(found: Estimate, week: Week, sample: Sample) {
     found.read_factor.bottom() * mean.bottom() * found.week_share.bottom(),
     sample.caught,
     sample.sampled,
-  )
-  swap_factor(
-    found.fish,
-    found.read_factor,
-    tags * sample.caught * mean.top() * found.week_share.top(),
-    sample.sampled * mean.bottom() * found.week_share.bottom(),
-    sample.tags_found,
-    sample.tags_read,
   )
   swap_factor(
     found.fish,
@@ -116,9 +106,6 @@ proof fn own_tags_are_covered(found: WeekResult, pool: [Week], at: Int, min_rate
 
   prove every origin: Origin {
     tags_from(pool[at], origin) == 0 or found.estimates().any(one => one.group.origin == origin)
-  } by {
-    counts_are_nested(pool, origin)
-    prove tags_from(pool[at], origin) <= pool.sum(week => tags_from(week, origin))
   }
 }
 
@@ -211,11 +198,7 @@ proof fn week_is_weighted(
     sample,
   )
 
-  if groups.find(group) is some(at) {
-    prove found.estimates()[at].group == group
-    prove found.estimates().find_where(one => one.group.origin == group.origin) == at
-    estimate_by_weight(found.estimates()[at], week, sample)
-  }
+  if groups.find(group) is some(at) { estimate_by_weight(found.estimates()[at], week, sample) }
 }
 
 proof fn weighted_sum(results: [WeekResult], pool: [Week], group: Group, sample: Sample) {
@@ -281,15 +264,10 @@ proof fn whole_weight(fish: Ratio, found: Estimate, sample: Sample) {
 
   mean = found.group.release_factor
   factors = [found.sample_factor, found.read_factor, mean]
-  prove fraction.tops(factors)
-      == found.sample_factor.top() * found.read_factor.top() * mean.top() by {
-    unfold fraction.tops(factors) 4
-  }
+  prove fraction.tops(factors) == found.sample_factor.top() * found.read_factor.top() * mean.top()
 
   prove fraction.bottoms(factors)
-      == found.sample_factor.bottom() * found.read_factor.bottom() * mean.bottom() by {
-    unfold fraction.bottoms(factors) 4
-  }
+    == found.sample_factor.bottom() * found.read_factor.bottom() * mean.bottom()
 
   tags = found.group.tags
   use_factor(
@@ -298,13 +276,6 @@ proof fn whole_weight(fish: Ratio, found: Estimate, sample: Sample) {
     sample.sampled,
     fish.top * sample.tags_read * mean.bottom(),
     tags * sample.tags_found * mean.top() * fish.bottom,
-  )
-  use_factor(
-    found.read_factor,
-    sample.tags_found,
-    sample.tags_read,
-    fish.top * found.sample_factor.bottom() * mean.bottom(),
-    tags * found.sample_factor.top() * mean.top() * fish.bottom,
   )
 }
 
