@@ -2,9 +2,7 @@
 
 ## Open questions about the spec
 
-1. **Is a row blank if all it holds is a quoted line break?** Any cell that spans lines is to be
-   refused, and wholly blank rows are to be skipped. It's refused, since its lines aren't blank:
-   two ditto marks on otherwise empty lines of tabs look just like it.
+None.
 
 ## Rules that must always hold
 
@@ -12,8 +10,8 @@
 2. A week is pooled only with adjacent weeks in the same area and species, and only because one of
    them was sampled too thinly. Every week is in exactly one pool.
 3. Catch that nobody sampled is reported as unknown, and is never credited to a hatchery.
-4. An estimate is exactly its tags times the factors that are shown beside it. Nothing is rounded
-   until it is printed.
+4. A week's estimate is exactly its tags times the factors that are shown beside it. Nothing is
+   rounded until it is printed.
 5. Every fish that was caught is accounted for: a week's rows add up to its catch.
 6. Records that contradict each other give no estimates, and I'm told which lines to mend.
 7. A hatchery and age never gets fewer fish in a week than the tags read from it in that week.
@@ -21,6 +19,11 @@
    `pool_tags × sample_factor × read_factor × release_factor`.
 9. In accepted records, every line that isn't blank or the header is one record, and no two names
    of one kind differ only in the case of A to Z.
+10. In a summary, a block's `hatchery`, `unassigned` and `unknown` rows add up to exactly its catch,
+    and each `all_ages` row is exactly the sum of its hatchery's ages.
+11. Each read tag counts once in the `tags` and `variance` of its hatchery and age, however many
+    weeks its pool covers.
+12. A variance is never negative, and `std_error` is its true square root, correctly rounded.
 
 ## Other rules
 
@@ -43,7 +46,7 @@
   than fish tagged with it, a recovery in a week with no catch record, a tag code that no release
   has, and a tag whose release is of another species or a later brood year.
 - A cell spans lines if it has an LF or a CR. It's refused at the line where its row begins, and so
-  is a broken quote.
+  is a broken quote. A row that holds only a quoted line break is refused, and isn't blank.
 - Bad rows in all three files are reported together, but a file is only read as far as a bad header,
   a broken quote or a one-line row of the wrong length. Contradictions are reported once all the
   rows can be read.
@@ -52,9 +55,11 @@
 - A week that is missing from the catches, has a catch of 0 or wasn't sampled separates the weeks on
   either side. A week with a catch of 0 is reported as 0 fish unassigned.
 - Rows are sorted by area (as text), species, year, week, hatchery and age.
-- With `--totals`, a row has the notes of every area for that species and week.
+- In the weekly report with `--totals`, a row has the notes of every area for that species and week.
+  A summary's row has only the notes of the rows by area that it sums, even those of 0 fish.
+- A summary's blocks are sorted by area (as text), species and year.
 - Halves round away from zero, and each row is rounded by itself, so printed rows may not add up to
-  the last decimal.
+  the last decimal. A negative `fish` or `percent` that rounds to zero is printed as `-0.00`.
 - Without `--exact`, the output is written for a spreadsheet: a cell that could run as a formula
   gets a `'`, a row with a minus sign may be quoted, and text that isn't ASCII gets a byte-order mark.
   An area such as `8-2` is written as it is, though a spreadsheet may take it for a date.
