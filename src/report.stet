@@ -2,6 +2,7 @@
 import csv
 import ./expansion { Estimate, WeekResult }
 import ./fraction { Fraction }
+import ./note
 
 // Decimals are for a spreadsheet, which would take 5/4 for a date. Fractions are for a program.
 pub type Style = decimals | fractions
@@ -106,21 +107,7 @@ fn Source.cells(self) -> List<Text> {
   }
 }
 
-// What a reader should know before relying on a week's rows.
-type Note = not_sampled | no_tag_read | thin | over_catch
-
-fn Note.applies_to(self, week: WeekResult) -> Bool {
-  match self {
-    :not_sampled => week.outcome is :unknown(:not_sampled)
-    :no_tag_read => week.outcome is :unknown(:no_tag_read)
-    :thin => week.sample.is_thin and week.sample.sampled > 0
-    :over_catch => week.outcome is :estimated(_, unassigned) and unassigned.is_negative()
-  }
-}
-
-fn notes_cell(weeks: [WeekResult]) -> Text {
-  Note.all.filter(note => weeks.any(week => note.applies_to(week))).map(note => note.name).join(" ")
-}
+fn notes_cell(weeks: [WeekResult]) -> Text { note.of_weeks(weeks).map(one => one.name).join(" ") }
 
 fn week_cells(week: WeekResult, source: Source, fish: Fraction, style: Style) -> List<Text> {
   stratum = week.stratum
