@@ -42,6 +42,16 @@ pub fn Fraction.times(self, other: Fraction) -> Fraction {
   lowest_terms(@numerator.mul(other.numerator), @denominator.mul(other.denominator))
 }
 
+// Adds each half by itself. One by one, every small term would be added to a long total, which
+// would then have to be reduced again.
+pub fn sum(terms: [Fraction]) -> Fraction {
+  match terms {
+    [] => Fraction.of(0)
+    [only] => only
+    else => sum(terms[..terms.size / 2]).plus(sum(terms[terms.size / 2..]))
+  }
+}
+
 // Returns `count` times all of the factors.
 pub fn product(count: Int, factors: [Fraction]) -> Fraction {
   claim result.is_product(count, factors)

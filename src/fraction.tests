@@ -15,6 +15,13 @@ test "a remainder is exact, and may be negative" {
   expect remainder(1, [Fraction.of(2, 3), Fraction.of(1, 2)]).exact_text() == "-1/6"
 }
 
+test "a sum is the same as adding one term at a time" (pairs: List<(i32, Denominator)>) {
+  terms = pairs.map(((top, bottom)) => Fraction.of(top, bottom))
+  var total = Fraction.of(0)
+  for term in terms { total = total.plus(term) }
+  expect sum(terms) == total
+}
+
 test "a product may outgrow a machine word" {
   large = Fraction.of(Int.max_value())
   expect large.times(large).times(large).exact_text()

@@ -10,6 +10,7 @@ import ./pooling
 import ./records
 import ./report
 import ./sheet
+import ./summary
 
 // Estimates which hatcheries a fishery's salmon came from, and prints the estimates as CSV.
 data Options {
@@ -17,6 +18,7 @@ data Options {
   catches: cli.File,  // columns: area, species, year, week, caught, sampled
   recoveries: cli.File,  // columns: recovery_id, area, species, year, week, tag_code
   min_rate: pooling.Percent = 20,  // pool a week if less than this much of its catch was sampled
+  season: Bool,  // sum up the season in place of the weekly report
   totals: Bool,  // add up the areas, and leave out the factors
   exact: Bool,  // print fractions in place of rounded decimals
 }
@@ -106,7 +108,15 @@ fn main() -> u8 {
 
   weeks = expansion.expand(season.weeks, options.min_rate)
   style: report.Style = if options.exact { :fractions } else { :decimals }
-  output = if options.totals { report.totals(weeks, style) } else { report.by_area(weeks, style) }
+  output = if options.season {
+    areas: summary.Areas = if options.totals { :together } else { :apart }
+    report.season(summary.summarize(weeks, areas), areas, style)
+  } else if options.totals {
+    report.totals(weeks, style)
+  } else {
+    report.by_area(weeks, style)
+  }
+
   io.with_stdout(add => add(output)) catch e {
     return io.report(3, "expand-tags: the output is incomplete: {e}")
   }

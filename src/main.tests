@@ -153,6 +153,36 @@ test "--totals adds up the shares of pooled weeks" with scenarios {
   })
 }
 
+fn write_four_releases() {
+  write_file("r", releases_file([
+    "210101,Cedar Creek,coho,2023,1000,1000",
+    "210102,Cedar Creek,coho,2023,1000,0",
+    "210201,Cedar Creek,coho,2024,1000,2000",
+    "050311,Alder Bay,coho,2023,1000,3000",
+  ]))
+}
+
+test "--season sums the exact weekly rows" with scenarios {
+  with_tool(() => {
+    expect run_command("r c t --season --exact").stdout.lines()[1..] == [
+      "7,coho,2026,hatchery,Cedar,3,320/9,80/9,,470,90",
+      "7,coho,2026,all_ages,Cedar,,320/9,80/9,,470,90",
+      "7,coho,2026,unassigned,,,3280/9,820/9,,470,90",
+      "7,coho,2026,unknown,,,70,,not_sampled,470,90",
+    ]
+  })
+}
+
+test "--season refuses bad records, and prints no summary" with scenarios {
+  with_tool(() => {
+    write_four_releases()
+    write_file("c", catches_file(["7B,coho,2026,36,400,100"]))
+    write_file("t", recoveries_file(["H1,7B,coho,2026,36,210101", "H2,7B,coho,2026,36,999999"]))
+    expect run_command("r c t --season")
+      == CommandResult { exit_code: 1, stderr: "t:3: no release has tag code 999999\n" }
+  })
+}
+
 test "a week is thin under 20% unless --min-rate says otherwise" with scenarios {
   with_tool(() => {
     write_file("c", catches_file(["7,coho,2026,1,1000,199", "7,coho,2026,3,1000,200"]))

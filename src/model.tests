@@ -6,6 +6,7 @@ import ./linking
 import ./records
 import ./report { Style }
 import ./samples { catches_file, recoveries_file, releases_file }
+import ./summary { Areas }
 
 table Code | hatchery: Str | brood_year: Int | tagged: Int | untagged: Int {
   a        | "Alder"       | 2023            | 900         | 0
@@ -266,6 +267,57 @@ fn model_totals(weeks: [Week], min_rate: Int, style: Style) -> List<Text> {
   })
 }
 
+fn Week.block(self, areas: Areas) -> (Text, Int, Int) {
+  (if areas is :apart { "{@area}," } else { "" }, @species, @year)
+}
+
+// The result, hatchery and age of each row that a summary could have, in order.
+fn summary_sources() -> List<Text> {
+  var sources = List<Text>()
+  for hatchery in ["Alder", "Cedar"] {
+    for age in 0..20 { sources.push("hatchery,{hatchery},{age}") }
+    sources.push("all_ages,{hatchery},")
+  }
+
+  sources + ["unassigned,,", "unknown,,"]
+}
+
+// Whether a summary's row takes in a weekly row.
+fn takes_in(source: Str, weekly: Str) -> Bool {
+  weekly == source or (source.strip_prefix("all_ages") is some(rest) and weekly.contains(rest))
+}
+
+fn model_summary(weeks: [Week], min_rate: Int, areas: Areas, style: Style) -> List<Text> {
+  rows = model_season(weeks, min_rate, style)
+  var lines = List<Text>()
+  for block in Set.of(weeks.map(week => week.block(areas))).keys().sorted() {
+    own_weeks = weeks.filter(week => week.block(areas) == block)
+    own_rows = rows.filter(row => row.week.block(areas) == block)
+    unknown = own_rows.filter(row => row.source == "unknown,,").sum(row => row.week.caught)
+    known = caught_in(own_weeks) - unknown
+    for source in summary_sources() {
+      summed = own_rows.filter(row => takes_in(source, row.source))
+      if summed.is_empty() { continue }
+
+      var fish = ratio(0, 1)
+      for row in summed { fish = fish.plus(row.fish.top, row.fish.bottom) }
+      percent = if known == 0 or source == "unknown,," {
+        ""
+      } else {
+        ratio(100 * fish.top, known * fish.bottom).shown(style, 2)
+      }
+
+      names = notes(rows.filter(row => summed.any(one => one.week == row.week)), min_rate)
+      lines.push(
+        "{block.0}{block.1},{block.2},{source},{fish.shown(style, 2)},{percent},{names},"
+          + "{caught_in(own_weeks)},{sampled_in(own_weeks)}"
+      )
+    }
+  }
+
+  lines
+}
+
 fn results_of(files: [Text], min_rate: MinRate) -> List<expansion.WeekResult> {
   expansion.expand(linking.link(records.parse(files[0], files[1], files[2])).weeks, min_rate)
 }
@@ -283,10 +335,14 @@ fn expect_same_as_model(plans: Plans, min_rate: MinRate) {
   for style in Style.all {
     expect body_of(report.by_area(results, style)) == model_by_area(weeks, min_rate, style)
     expect body_of(report.totals(results, style)) == model_totals(weeks, min_rate, style)
+    for areas in Areas.all {
+      expect body_of(report.season(summary.summarize(results, areas), areas, style))
+        == model_summary(weeks, min_rate, areas, style)
+    }
   }
 }
 
-test "every cell of both reports matches a simple model" (plans: Plans, min_rate: MinRate) {
+test "every cell of every report matches a simple model" (plans: Plans, min_rate: MinRate) {
   expect_same_as_model(plans, min_rate)
 }
 

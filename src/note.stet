@@ -4,7 +4,7 @@ import ./expansion { WeekResult }
 // What a reader should know before relying on a week's rows.
 pub type Note = not_sampled | no_tag_read | thin | over_catch
 
-fn Note.applies_to(self, week: WeekResult) -> Bool {
+pub fn Note.applies_to(self, week: WeekResult) -> Bool {
   match self {
     :not_sampled => week.outcome is :unknown(:not_sampled)
     :no_tag_read => week.outcome is :unknown(:no_tag_read)

@@ -3,6 +3,7 @@ import csv
 import ./expansion { Estimate, WeekResult }
 import ./fraction { Fraction }
 import ./note
+import ./summary { Areas, Block, Total }
 
 // Decimals are for a spreadsheet, which would take 5/4 for a date. Fractions are for a program.
 pub type Style = decimals | fractions
@@ -88,12 +89,54 @@ fn rest_of(week: WeekResult) -> (Source, Fraction) {
   }
 }
 
+const season_columns: [Str] = [
+  "species", "year", "result", "hatchery", "age", "fish", "percent", "notes", "caught", "sampled",
+]
+
+// Each block has a row for each hatchery and age, with one for all ages after each hatchery's, and
+// then those for the rest of its catch.
+pub fn season(blocks: [Block], areas: Areas, style: Style) -> Text {
+  var out = style.writer()
+  area_column: List<Text> = if areas is :apart { ["area"] } else { [] }
+  out.write_row(area_column + season_columns.map(name => "{name}"))
+  for block in blocks {
+    for hatchery in block.hatcheries {
+      for age in hatchery.ages {
+        out.write_row(season_cells(block, :hatchery(age.origin), age.total, style))
+      }
+
+      out.write_row(season_cells(block, :all_ages(hatchery.name), hatchery.total, style))
+    }
+
+    if block.unassigned is some(total) {
+      out.write_row(season_cells(block, :unassigned, total, style))
+    }
+
+    if block.unknown is some(total) { out.write_row(season_cells(block, :unknown, total, style)) }
+  }
+
+  style.finish(out.take_text())
+}
+
+fn season_cells(block: Block, source: Source, total: Total, style: Style) -> List<Text> {
+  area: List<Text> = if block.place.area is some(name) { [name] } else { [] }
+  percent = if source is :unknown { none } else { block.percent(total.fish) }
+  area + [block.place.species, "{block.place.year}"] + source.cells() + [
+    style.fish(total.fish),
+    percent.map(share => style.number(share, 2)) else "",
+    total.notes.map(one => one.name).join(" "),
+    "{block.caught}",
+    "{block.sampled}",
+  ]
+}
+
 // What a row says of its fish.
-type Source = hatchery(expansion.Origin) | unassigned | unknown
+type Source = hatchery(expansion.Origin) | all_ages(Text) | unassigned | unknown
 
 fn Source.sort_key(self) -> (Int, Str, Int) {
   match self {
     :hatchery(origin) => (0, origin.hatchery, origin.age)
+    :all_ages(hatchery) => (0, hatchery, Int.max_value())
     :unassigned => (1, "", 0)
     :unknown => (2, "", 0)
   }
@@ -102,6 +145,7 @@ fn Source.sort_key(self) -> (Int, Str, Int) {
 fn Source.cells(self) -> List<Text> {
   match self {
     :hatchery(origin) => ["hatchery", origin.hatchery, "{origin.age}"]
+    :all_ages(hatchery) => ["all_ages", hatchery, ""]
     :unassigned => ["unassigned", "", ""]
     :unknown => ["unknown", "", ""]
   }
