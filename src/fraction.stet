@@ -153,10 +153,40 @@ pub fn Fraction.decimal_text(self, places: Size) -> Text {
 
   units = @numerator.abs().mul_int(10.pow(places)).div_rounded(@denominator, :half_up)
     else panic("a denominator is positive")
+  sign = if @is_negative() { "-" } else { "" }
+  "{sign}{with_point(units, places)}"
+}
+
+// Writes the square root to two decimals, with halves rounded up.
+pub fn Fraction.root_text(self) -> Text { with_point(@root_in_hundredths(), 2) }
+
+fn Fraction.root_in_hundredths(self) -> Integer {
+  require not @is_negative()
+
+  // The root is worked out in whole halves of a hundredth, which is enough to round it.
+  halves = whole_root(divide_down(@numerator.mul_int(200 * 200), @denominator))
+  divide_down(halves.add_int(1), Integer.from_int(2))
+}
+
+// The library's square root is tested but not proved, so this checks it.
+fn whole_root(number: Integer) -> Integer {
+  root = number.magnitude.sqrt().to_integer()
+  next = root.add_int(1)
+  if root.mul(root).compare(number) > 0 or next.mul(next).compare(number) <= 0 {
+    panic("a square root is rounded down")
+  }
+
+  root
+}
+
+fn divide_down(number: Integer, divisor: Integer) -> Integer {
+  (number.div_rem_floor(divisor) else panic("a divisor isn't zero")).quotient
+}
+
+fn with_point(units: Integer, places: Size) -> Text {
   digits = units.decimal().pad_start(places + 1, '0')
   point = digits.size - places
-  sign = if @is_negative() { "-" } else { "" }
-  "{sign}{digits[..point]}.{digits[point..]}"
+  "{digits[..point]}.{digits[point..]}"
 }
 
 fn lowest_terms(top: Integer, bottom: Integer) -> Fraction {

@@ -43,3 +43,21 @@ test "adding and then subtracting loses nothing" (a: i32, b: Denominator, c: i32
   expect first.plus(second).minus(second) == first
   expect first.is_less_than(second) == (Int(a) * d < Int(c) * b)
 }
+
+test "a square root has two decimals" {
+  expect Fraction.of(0).root_text() == "0.00"
+  expect Fraction.of(2).root_text() == "1.41"
+  expect Fraction.of(9, 64).root_text() == "0.38"
+  expect Fraction.of(1, 1_000_000).root_text() == "0.00"
+  large = Fraction.of(Int.max_value())
+  expect large.times(large).root_text() == "9223372036854775807.00"
+}
+
+// A float couldn't tell these squares apart.
+test "a root that is just a half rounds up, and one a hair under it rounds down" (below: u64) {
+  half = Fraction.of(2 * i128(below) + 1, 200)
+  square = half.times(half)
+  hair = Fraction.of(1, Int.max_value())
+  expect square.root_text() == Fraction.of(i128(below) + 1, 100).decimal_text(2)
+  expect square.minus(hair).root_text() == Fraction.of(below, 100).decimal_text(2)
+}
