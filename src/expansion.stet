@@ -42,10 +42,12 @@ pub type Reason = not_sampled | no_tag_read
 // catch.
 pub type Outcome = unknown(Reason) | estimated(estimates: List<Estimate>, unassigned: Fraction)
 
+// `releases` has an item for each tag that was read in this very week.
 pub data WeekResult {
   stratum: Stratum,
   caught: Count,
   sampled: Count,
+  releases: List<Frozen<Release>>,
   sample: Sample,
   outcome: Outcome,
 }
@@ -175,6 +177,7 @@ fn expand_pool(weeks: [Week], min_rate: Percent) -> List<WeekResult> {
     stratum: week.stratum,
     caught: week.caught,
     sampled: week.sampled,
+    releases: week.tags.filter_map(tag => tag.release),
     sample,
     outcome: outcome_of(week, sample, groups),
   })
@@ -183,7 +186,7 @@ fn expand_pool(weeks: [Week], min_rate: Percent) -> List<WeekResult> {
   results
 }
 
-fn origin_of(release: Release, year: Year) -> Origin {
+pub fn origin_of(release: Release, year: Year) -> Origin {
   Origin { hatchery: release.hatchery, age: year - release.brood_year }
 }
 

@@ -18,7 +18,7 @@ data Options {
   catches: cli.File,  // columns: area, species, year, week, caught, sampled
   recoveries: cli.File,  // columns: recovery_id, area, species, year, week, tag_code
   min_rate: pooling.Percent = 20,  // pool a week if less than this much of its catch was sampled
-  season: Bool,  // sum up the season in place of the weekly report
+  season: Bool,  // sum up the season, with standard errors, in place of the weekly report
   totals: Bool,  // add up the areas, and leave out the factors
   exact: Bool,  // print fractions in place of rounded decimals
 }

@@ -165,10 +165,10 @@ fn write_four_releases() {
 test "--season sums the exact weekly rows" with scenarios {
   with_tool(() => {
     expect run_command("r c t --season --exact").stdout.lines()[1..] == [
-      "7,coho,2026,hatchery,Cedar,3,320/9,80/9,,470,90",
-      "7,coho,2026,all_ages,Cedar,,320/9,80/9,,470,90",
-      "7,coho,2026,unassigned,,,3280/9,820/9,,470,90",
-      "7,coho,2026,unknown,,,70,,not_sampled,470,90",
+      "7,coho,2026,hatchery,Cedar,3,320/9,80/9,2,61120/81,27.47,few_tags,470,90",
+      "7,coho,2026,all_ages,Cedar,,320/9,80/9,2,61120/81,27.47,few_tags,470,90",
+      "7,coho,2026,unassigned,,,3280/9,820/9,,61120/81,27.47,few_tags,470,90",
+      "7,coho,2026,unknown,,,70,,,,,not_sampled,470,90",
     ]
   })
 }

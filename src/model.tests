@@ -1,5 +1,6 @@
 // Compares the report with a slow model, which has its own fractions, joins one pair of pools at a
 // time and scales one tag at a time. The model calls nothing of the program's.
+import big { Integer }
 import csv
 import ./expansion
 import ./linking
@@ -267,6 +268,54 @@ fn model_totals(weeks: [Week], min_rate: Int, style: Style) -> List<Text> {
   })
 }
 
+// A season's sums can outgrow a Ratio. These are only reduced when they're shown.
+data LongRatio { top: Integer = Integer.from_int(0), bottom: Integer = Integer.from_int(1) }
+
+fn LongRatio.plus(self, top: Int, bottom: Int) -> LongRatio {
+  LongRatio { top: @top.mul_int(bottom).add(@bottom.mul_int(top)), bottom: @bottom.mul_int(bottom) }
+}
+
+fn quotient(top: Integer, bottom: Integer) -> Integer {
+  (top.div_rem_truncated(bottom) else panic("a divisor")).quotient
+}
+
+fn hundredths(units: Int) -> Text { "{units / 100}.{(units % 100).zero_pad(2)}" }
+
+fn LongRatio.shown(self, style: Style) -> Text {
+  if style is :fractions {
+    common = @top.magnitude.gcd(@bottom.magnitude).to_integer()
+    return "{quotient(@top, common)}/{quotient(@bottom, common)}".trim_suffix("/1")
+  }
+
+  units = quotient(@top.abs().mul_int(200).add(@bottom), @bottom.mul_int(2))
+  "{if @top.negative { "-" } else { "" }}{hundredths(units.to_int() else panic("a small number"))}"
+}
+
+// Counts the points halfway between two hundredths that the square root reaches.
+fn LongRatio.root(self) -> Text {
+  var units = 0
+  for bit in reverse 0..30 {
+    halfway = 2 * (units + (1 << bit)) - 1
+    if @bottom.mul_int(halfway * halfway).compare(@top.mul_int(40_000)) <= 0 { units += 1 << bit }
+  }
+
+  hundredths(units)
+}
+
+// The fish that each of a row's tags stands for.
+fn tag_weights(pools: [List<Week>], source: Str) -> List<Ratio> {
+  pools.flat_map(
+    pool => codes_in(pool)
+      .filter(code => source == "unassigned,," or takes_in(source, code.source(pool[0])))
+      .map(
+        code => ratio(
+          caught_in(pool) * found_in(pool) * code.factor().top,
+          sampled_in(pool) * codes_in(pool).size * code.factor().bottom,
+        )
+      )
+  )
+}
+
 fn Week.block(self, areas: Areas) -> (Text, Int, Int) {
   (if areas is :apart { "{@area}," } else { "" }, @species, @year)
 }
@@ -293,23 +342,33 @@ fn model_summary(weeks: [Week], min_rate: Int, areas: Areas, style: Style) -> Li
   for block in Set.of(weeks.map(week => week.block(areas))).keys().sorted() {
     own_weeks = weeks.filter(week => week.block(areas) == block)
     own_rows = rows.filter(row => row.week.block(areas) == block)
+    own_pools = model_pools(weeks, min_rate).filter(pool => pool[0].block(areas) == block)
     unknown = own_rows.filter(row => row.source == "unknown,,").sum(row => row.week.caught)
     known = caught_in(own_weeks) - unknown
     for source in summary_sources() {
       summed = own_rows.filter(row => takes_in(source, row.source))
       if summed.is_empty() { continue }
 
-      var fish = ratio(0, 1)
+      var fish = LongRatio {}, variance = LongRatio {}
       for row in summed { fish = fish.plus(row.fish.top, row.fish.bottom) }
-      percent = if known == 0 or source == "unknown,," {
-        ""
-      } else {
-        ratio(100 * fish.top, known * fish.bottom).shown(style, 2)
+      weights = tag_weights(own_pools, source)
+      for w in weights {
+        variance = variance.plus(w.top * (w.top - w.bottom), w.bottom * w.bottom)
       }
 
-      names = notes(rows.filter(row => summed.any(one => one.week == row.week)), min_rate)
+      share = LongRatio { top: fish.top.mul_int(100), bottom: fish.bottom.mul_int(known) }
+      percent = if known == 0 { "" } else { share.shown(style) }
+      tags = if source == "unassigned,," { "" } else { "{weights.size}" }
+      var measures = "{percent},{tags},{variance.shown(style)},{variance.root()}"
+      var names = notes(rows.filter(row => summed.any(one => one.week == row.week)), min_rate)
+      if source == "unknown,," {
+        measures = ",,,"
+      } else if weights.size < 10 {
+        names.add(" few_tags")
+      }
+
       lines.push(
-        "{block.0}{block.1},{block.2},{source},{fish.shown(style, 2)},{percent},{names},"
+        "{block.0}{block.1},{block.2},{source},{fish.shown(style)},{measures},{names.trim()},"
           + "{caught_in(own_weeks)},{sampled_in(own_weeks)}"
       )
     }
@@ -349,6 +408,20 @@ test "every cell of every report matches a simple model" (plans: Plans, min_rate
 test "age 10 comes after age 9" {
   plan = Plan { step: :new_year, tags: [Code.d, Code.b], other_sampled: 0, unsampled_tens: 0 }
   expect_same_as_model(List.filled(7, plan), 0)
+}
+
+test "nine tags are few and ten aren't, for an age, for all ages and for a block" {
+  four = Plan {
+    step: :next,
+    tags: [Code.c, Code.d, Code.c, Code.c],
+    other_sampled: 3,
+    unsampled_tens: 2,
+  }
+
+  last = Plan { ..four, step: each(Step.next, Step.start_over), tags: [Code.c, none] }
+  tenth = each(Code.a, Code.b, Code.c)
+  expect_same_as_model([four, four, last], 20)
+  expect_same_as_model([four, four, Plan { ..last, tags: [Code.c, tenth] }], 20)
 }
 
 // Generated seasons seldom put two given kinds of week together.

@@ -3,7 +3,7 @@ import csv
 import ./expansion { Estimate, WeekResult }
 import ./fraction { Fraction }
 import ./note
-import ./summary { Areas, Block, Total }
+import ./summary { Areas, Block, Evidence, Total }
 
 // Decimals are for a spreadsheet, which would take 5/4 for a date. Fractions are for a program.
 pub type Style = decimals | fractions
@@ -90,7 +90,8 @@ fn rest_of(week: WeekResult) -> (Source, Fraction) {
 }
 
 const season_columns: [Str] = [
-  "species", "year", "result", "hatchery", "age", "fish", "percent", "notes", "caught", "sampled",
+  "species", "year", "result", "hatchery", "age", "fish", "percent", "tags", "variance",
+  "std_error", "notes", "caught", "sampled",
 ]
 
 // Each block has a row for each hatchery and age, with one for all ages after each hatchery's, and
@@ -102,32 +103,52 @@ pub fn season(blocks: [Block], areas: Areas, style: Style) -> Text {
   for block in blocks {
     for hatchery in block.hatcheries {
       for age in hatchery.ages {
-        out.write_row(season_cells(block, :hatchery(age.origin), age.total, style))
+        out.write_row(season_cells(block, :hatchery(age.origin), age.total, age.evidence, style))
       }
 
-      out.write_row(season_cells(block, :all_ages(hatchery.name), hatchery.total, style))
+      source = Source.all_ages(hatchery.name)
+      out.write_row(season_cells(block, source, hatchery.total, hatchery.evidence, style))
     }
 
     if block.unassigned is some(total) {
-      out.write_row(season_cells(block, :unassigned, total, style))
+      out.write_row(season_cells(block, :unassigned, total, block.evidence, style))
     }
 
-    if block.unknown is some(total) { out.write_row(season_cells(block, :unknown, total, style)) }
+    if block.unknown is some(total) {
+      out.write_row(season_cells(block, :unknown, total, none, style))
+    }
   }
 
   style.finish(out.take_text())
 }
 
-fn season_cells(block: Block, source: Source, total: Total, style: Style) -> List<Text> {
-  area: List<Text> = if block.place.area is some(name) { [name] } else { [] }
-  percent = if source is :unknown { none } else { block.percent(total.fish) }
-  area + [block.place.species, "{block.place.year}"] + source.cells() + [
-    style.fish(total.fish),
-    percent.map(share => style.number(share, 2)) else "",
-    total.notes.map(one => one.name).join(" "),
-    "{block.caught}",
-    "{block.sampled}",
-  ]
+// Unknown catch has no evidence.
+fn season_cells(
+  block: Block,
+  source: Source,
+  total: Total,
+  evidence: Evidence?,
+  style: Style,
+) -> List<Text> {
+  var measures: List<Text> = ["", "", "", ""], notes = total.notes.map(one => one.name)
+  if evidence is some(found) {
+    measures = [
+      block.percent(total.fish).map(percent => style.number(percent, 2)) else "",
+      if source is :unassigned { "" } else { "{found.tags}" },
+      style.number(found.variance, 2),
+      found.variance.root_text(),
+    ]
+
+    if found.has_few_tags() { notes.push("few_tags") }
+  }
+
+  var place: List<Text> = [block.place.species, "{block.place.year}"]
+  if block.place.area is some(area) { place.insert(0, area) }
+  place
+    + source.cells()
+    + [style.fish(total.fish)]
+    + measures
+    + [notes.join(" "), "{block.caught}", "{block.sampled}"]
 }
 
 // What a row says of its fish.

@@ -1,8 +1,10 @@
-// Sums the rows of the weekly report by area over a whole season.
-import ./expansion { Origin, WeekResult }
+// Sums the rows of the weekly report by area over a whole season, and says how firm each sum is.
+import ./expansion { Origin, Sample, WeekResult }
 import ./fraction { Fraction }
 import ./note { Note }
-import ./records { Year }
+import ./records { Release, Year }
+
+const enough_tags = 10
 
 // Whether each area has blocks of its own, or the areas are added up.
 pub type Areas = apart | together
@@ -13,16 +15,23 @@ pub data Place { area: Text?, species: Text, year: Year }
 // One weekly row, or the sum of several.
 pub data Total { fish: Fraction, notes: List<Note> }
 
-pub data Age { origin: Origin, total: Total }
-pub data Hatchery { name: Text, ages: List<Age>, total: Total }
+// One read tag, or all of those that an estimate rests on.
+pub data Evidence { tags: Int, variance: Fraction }
 
-// `known` is the catch that isn't unknown. A total is none if there are no weekly rows to sum.
+pub fn Evidence.has_few_tags(self) -> Bool { @tags < enough_tags }
+
+pub data Age { origin: Origin, total: Total, evidence: Evidence }
+pub data Hatchery { name: Text, ages: List<Age>, total: Total, evidence: Evidence }
+
+// `known` is the catch that isn't unknown, and `evidence` is all of the block's read tags. A total
+// is none if there are no weekly rows to sum.
 pub data Block {
   place: Place,
   caught: i128,
   sampled: i128,
   known: i128,
   hatcheries: List<Hatchery>,
+  evidence: Evidence,
   unassigned: Total?,
   unknown: Total?,
 }
@@ -48,12 +57,15 @@ fn place_of(week: WeekResult, areas: Areas) -> Place {
 }
 
 fn block_of(place: Place, weeks: [WeekResult]) -> Block {
+  hatcheries = hatcheries_of(ages_of(weeks))
+  evidence = combined(hatcheries.map(hatchery => hatchery.evidence))
   Block {
     place,
     caught: weeks.sum(week => i128(week.caught)),
     sampled: weeks.sum(week => i128(week.sampled)),
     known: weeks.sum(week => if week.outcome is :unknown(_) { 0 } else { i128(week.caught) }),
-    hatcheries: hatcheries_of(ages_of(weeks)),
+    hatcheries,
+    evidence,
     unassigned: total_if_any(weeks.filter_map(unassigned_row)),
     unknown: total_if_any(weeks.filter_map(unknown_row)),
   }
@@ -62,9 +74,13 @@ fn block_of(place: Place, weeks: [WeekResult]) -> Block {
 // Returns a total for each hatchery and age, in order.
 fn ages_of(weeks: [WeekResult]) -> List<Age> {
   rows = weeks.flat_map(hatchery_rows).group_by(row => row.origin)
-  rows.keys()
-    .sorted()
-    .map(origin => Age { origin, total: total_of(rows[origin].map(row => row.total)) })
+  tags = weeks.flat_map(read_tags).group_by(tag => tag.origin)
+  origins = rows.keys().sorted()
+  origins.map(origin => Age {
+    origin,
+    total: total_of(rows[origin].map(row => row.total)),
+    evidence: combined(tags[origin].map(tag => tag.evidence)),
+  })
 }
 
 fn hatcheries_of(ages: [Age]) -> List<Hatchery> {
@@ -73,11 +89,15 @@ fn hatcheries_of(ages: [Age]) -> List<Hatchery> {
     name,
     ages: by_name[name],
     total: total_of(by_name[name].map(age => age.total)),
+    evidence: combined(by_name[name].map(age => age.evidence)),
   })
 }
 
-fn hatchery_rows(week: WeekResult) -> List<Age> {
-  week.estimates().map(found => Age { origin: found.group.origin, total: row_of(week, found.fish) })
+data HatcheryRow { origin: Origin, total: Total }
+
+fn hatchery_rows(week: WeekResult) -> List<HatcheryRow> {
+  week.estimates()
+    .map(found => HatcheryRow { origin: found.group.origin, total: row_of(week, found.fish) })
 }
 
 fn unassigned_row(week: WeekResult) -> Total? {
@@ -101,4 +121,29 @@ fn total_of(rows: [Total]) -> Total {
 
 fn total_if_any(rows: [Total]) -> Total? {
   if rows.is_empty() { none } else { total_of(rows) }
+}
+
+data ReadTag { origin: Origin, evidence: Evidence }
+
+// A tag is taken from the week that it was found in, so it counts once however long its pool is.
+fn read_tags(week: WeekResult) -> List<ReadTag> {
+  week.releases.map(release => ReadTag {
+    origin: expansion.origin_of(release.value, week.stratum.year),
+    evidence: Evidence { tags: 1, variance: variance_of(release.value, week.sample) },
+  })
+}
+
+// The variance of one tag from `release`, which was read in the pool that has this sample.
+fn variance_of(release: Release, sample: Sample) -> Fraction {
+  fish = Fraction.of(sample.caught, sample.sampled)
+    .times(Fraction.of(sample.tags_found, sample.tags_read))
+    .times(expansion.release_factor(release))
+  fish.times(fish.minus(Fraction.of(1)))
+}
+
+fn combined(parts: [Evidence]) -> Evidence {
+  Evidence {
+    tags: parts.sum(one => one.tags),
+    variance: fraction.sum(parts.map(one => one.variance)),
+  }
 }
