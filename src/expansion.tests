@@ -1,6 +1,7 @@
 import ./linking
 import ./report
 import ./samples { records_of }
+import ./summary
 
 const releases: [Str] = [
   "A,Cedar,coho,2023,100,300",
@@ -104,6 +105,7 @@ test "each week's estimate covers its tags in hand, and together they cover all"
   expect not fish.is_less_than(Fraction.of(4))
   expect report.by_area(results, :decimals).lines().size == 5
   expect report.totals(results, :decimals).lines().size == 5
+  expect report.season(summary.summarize(results, :apart), :apart, :decimals).lines().size == 4
 }
 
 test "a season with no catch has no rows" { expect expanded([], []) == [] }

@@ -173,6 +173,168 @@ test "--season sums the exact weekly rows" with scenarios {
   })
 }
 
+fn summary_of(areas: summary.Areas, rows: [Str]) -> CommandResult {
+  header =
+    "species,year,result,hatchery,age,fish,percent,tags,variance,std_error,notes,caught,sampled"
+  CommandResult {
+    stdout: "{if areas is :apart { "area," } else { "" }}{header}\n{rows.join("\n")}\n",
+  }
+}
+
+test "--season has a block for each area, which --totals adds up" with scenarios {
+  with_tool(() => {
+    write_file("r", releases_file([
+      "210101,Cedar Creek,chinook,2022,50000,150000",
+      "210102,Cedar Creek,chinook,2022,75000,25000",
+      "050311,Alder Bay,chinook,2023,100000,100000",
+    ]))
+    write_file("c", catches_file([
+      "7B,chinook,2026,31,400,120", "7B,chinook,2026,32,600,30", "7B,chinook,2026,33,400,220",
+      "7B,chinook,2026,34,150,0", "7C,chinook,2026,31,200,50",
+    ]))
+    write_file("t", recoveries_file([
+      "H001,7B,chinook,2026,31,210101", "H002,7B,chinook,2026,31,210102",
+      "H003,7B,chinook,2026,31,unreadable", "H004,7B,chinook,2026,32,050311",
+      "H005,7B,chinook,2026,33,210101", "H006,7B,chinook,2026,33,050311",
+      "H007,7C,chinook,2026,31,210101",
+    ]))
+    expect run_command("r c t --season") == summary_of(:apart, [
+      "7B,chinook,2026,hatchery,Alder Bay,3,16.00,1.14,2,112.00,10.58,few_tags,1550,370",
+      "7B,chinook,2026,all_ages,Alder Bay,,16.00,1.14,2,112.00,10.58,few_tags,1550,370",
+      "7B,chinook,2026,hatchery,Cedar Creek,4,42.67,3.05,3,657.78,25.65,few_tags,1550,370",
+      "7B,chinook,2026,all_ages,Cedar Creek,,42.67,3.05,3,657.78,25.65,few_tags,1550,370",
+      "7B,chinook,2026,unassigned,,,1341.33,95.81,,769.78,27.74,few_tags,1550,370",
+      "7B,chinook,2026,unknown,,,150.00,,,,,not_sampled,1550,370",
+      "7C,chinook,2026,hatchery,Cedar Creek,4,16.00,8.00,1,240.00,15.49,few_tags,200,50",
+      "7C,chinook,2026,all_ages,Cedar Creek,,16.00,8.00,1,240.00,15.49,few_tags,200,50",
+      "7C,chinook,2026,unassigned,,,184.00,92.00,,240.00,15.49,few_tags,200,50",
+    ])
+
+    expect run_command("r c t --season --totals") == summary_of(:together, [
+      "chinook,2026,hatchery,Alder Bay,3,16.00,1.00,2,112.00,10.58,few_tags,1750,420",
+      "chinook,2026,all_ages,Alder Bay,,16.00,1.00,2,112.00,10.58,few_tags,1750,420",
+      "chinook,2026,hatchery,Cedar Creek,4,58.67,3.67,4,897.78,29.96,few_tags,1750,420",
+      "chinook,2026,all_ages,Cedar Creek,,58.67,3.67,4,897.78,29.96,few_tags,1750,420",
+      "chinook,2026,unassigned,,,1525.33,95.33,,1009.78,31.78,few_tags,1750,420",
+      "chinook,2026,unknown,,,150.00,,,,,not_sampled,1750,420",
+    ])
+  })
+}
+
+test "a pooled tag counts once, with its own release's factor" with scenarios {
+  with_tool(() => {
+    write_four_releases()
+    write_file("c", catches_file([
+      "7B,coho,2026,36,600,30", "7B,coho,2026,37,400,220", "7B,coho,2026,38,100,50",
+    ]))
+    write_file("t", recoveries_file([
+      "H1,7B,coho,2026,36,210101", "H2,7B,coho,2026,37,210102", "H3,7B,coho,2026,37,210201",
+      "H4,7B,coho,2026,37,unreadable", "H5,7B,coho,2026,38,210101",
+    ]))
+    expect run_command("r c t --season --exact") == summary_of(:apart, [
+      "7B,coho,2026,hatchery,Cedar Creek,2,16,16/11,1,240,15.49,few_tags,1100,300",
+      "7B,coho,2026,hatchery,Cedar Creek,3,20,20/11,3,1244/9,11.76,few_tags,1100,300",
+      "7B,coho,2026,all_ages,Cedar Creek,,36,36/11,4,3404/9,19.45,few_tags,1100,300",
+      "7B,coho,2026,unassigned,,,1064,1064/11,,3404/9,19.45,few_tags,1100,300",
+    ])
+  })
+}
+
+test "a summary rounds only its sums, and ten tags aren't few" with scenarios {
+  with_tool(() => {
+    write_four_releases()
+    write_file("c", catches_file([
+      "7B,coho,2026,36,100,30", "7B,coho,2026,37,100,30", "7B,coho,2026,38,100,30",
+      "7C,coho,2026,36,50,50", "8,coho,2026,36,9,8",
+    ]))
+    write_file("t", recoveries_file([
+      "H1,7B,coho,2026,36,210102", "H2,7B,coho,2026,37,210102", "H3,7B,coho,2026,38,210102",
+      "H4,7B,coho,2026,36,050311", "H5,7B,coho,2026,36,050311", "H6,7B,coho,2026,36,050311",
+      "H7,7B,coho,2026,36,050311", "H8,7B,coho,2026,36,050311", "H9,7B,coho,2026,36,050311",
+      "H10,7C,coho,2026,36,210102", "H11,7C,coho,2026,36,210102", "H12,7C,coho,2026,36,210102",
+      "H13,7C,coho,2026,36,210102", "H14,7C,coho,2026,36,210102", "H15,7C,coho,2026,36,210102",
+      "H16,7C,coho,2026,36,210102", "H17,7C,coho,2026,36,210102", "H18,7C,coho,2026,36,210102",
+      "H19,7C,coho,2026,36,210102", "H20,8,coho,2026,36,210102",
+    ]))
+    expect run_command("r c t --season") == summary_of(:apart, [
+      "7B,coho,2026,hatchery,Alder Bay,3,80.00,26.67,6,986.67,31.41,few_tags,300,90",
+      "7B,coho,2026,all_ages,Alder Bay,,80.00,26.67,6,986.67,31.41,few_tags,300,90",
+      "7B,coho,2026,hatchery,Cedar Creek,3,10.00,3.33,3,23.33,4.83,few_tags,300,90",
+      "7B,coho,2026,all_ages,Cedar Creek,,10.00,3.33,3,23.33,4.83,few_tags,300,90",
+      "7B,coho,2026,unassigned,,,210.00,70.00,,1010.00,31.78,few_tags,300,90",
+      "7C,coho,2026,hatchery,Cedar Creek,3,10.00,20.00,10,0.00,0.00,,50,50",
+      "7C,coho,2026,all_ages,Cedar Creek,,10.00,20.00,10,0.00,0.00,,50,50",
+      "7C,coho,2026,unassigned,,,40.00,80.00,,0.00,0.00,,50,50",
+      "8,coho,2026,hatchery,Cedar Creek,3,1.13,12.50,1,0.14,0.38,few_tags,9,8",
+      "8,coho,2026,all_ages,Cedar Creek,,1.13,12.50,1,0.14,0.38,few_tags,9,8",
+      "8,coho,2026,unassigned,,,7.88,87.50,,0.14,0.38,few_tags,9,8",
+    ])
+  })
+}
+
+test "a summary leaves out rows with nothing to sum, and keeps each row's notes" with scenarios {
+  with_tool(() => {
+    write_four_releases()
+    write_file("c", catches_file([
+      "7B,coho,2025,52,80,0", "7B,coho,2026,1,0,0", "7B,coho,2026,2,200,10",
+      "7B,chum,2026,44,300,90", "10,coho,2026,36,500,50", "10,coho,2026,38,100,50",
+    ]))
+    write_file("t", recoveries_file([
+      "H1,7B,coho,2026,2,unreadable", "H2,10,coho,2026,36,210101", "H3,10,coho,2026,38,050311",
+    ]))
+    expect run_command("r c t --season") == summary_of(:apart, [
+      "10,coho,2026,hatchery,Alder Bay,3,8.00,1.33,1,56.00,7.48,few_tags,600,100",
+      "10,coho,2026,all_ages,Alder Bay,,8.00,1.33,1,56.00,7.48,few_tags,600,100",
+      "10,coho,2026,hatchery,Cedar Creek,3,20.00,3.33,1,380.00,19.49,thin few_tags,600,100",
+      "10,coho,2026,all_ages,Cedar Creek,,20.00,3.33,1,380.00,19.49,thin few_tags,600,100",
+      "10,coho,2026,unassigned,,,572.00,95.33,,436.00,20.88,thin few_tags,600,100",
+      "7B,chum,2026,unassigned,,,300.00,100.00,,0.00,0.00,few_tags,300,90",
+      "7B,coho,2025,unknown,,,80.00,,,,,not_sampled,80,0",
+      "7B,coho,2026,unassigned,,,0.00,,,0.00,0.00,few_tags,200,10",
+      "7B,coho,2026,unknown,,,200.00,,,,,no_tag_read thin,200,10",
+    ])
+  })
+}
+
+test "a summary adds negative weeks as they are" with scenarios {
+  with_tool(() => {
+    write_four_releases()
+    write_file("c", catches_file([
+      "7B,coho,2026,36,2,2", "7B,coho,2026,37,10,1", "7C,coho,2026,36,3,3",
+    ]))
+    write_file("t", recoveries_file([
+      "H1,7B,coho,2026,36,050311", "H2,7B,coho,2026,37,210102", "H3,7C,coho,2026,36,210201",
+    ]))
+    expect run_command("r c t --season --totals --exact --min-rate 0") == summary_of(:together, [
+      "coho,2026,hatchery,Alder Bay,3,4,80/3,1,12,3.46,over_catch few_tags,15,6",
+      "coho,2026,all_ages,Alder Bay,,4,80/3,1,12,3.46,over_catch few_tags,15,6",
+      "coho,2026,hatchery,Cedar Creek,2,3,20,1,6,2.45,few_tags,15,6",
+      "coho,2026,hatchery,Cedar Creek,3,10,200/3,1,90,9.49,few_tags,15,6",
+      "coho,2026,all_ages,Cedar Creek,,13,260/3,2,96,9.80,few_tags,15,6",
+      "coho,2026,unassigned,,,-2,-40/3,,108,10.39,over_catch few_tags,15,6",
+    ])
+  })
+}
+
+test "a summary is guarded for a spreadsheet, unless it's exact" with scenarios {
+  with_tool(() => {
+    write_file("r", releases_file(["A,=Río,coho,2023,1,999", "B,Cedar,coho,2023,1,0"]))
+    for_people = run_command("r c t --season").stdout
+    expect for_people.starts_with("\u{feff}area,") and for_people.count("'=Río") == 2
+    expect for_people.contains(`"unassigned","","","-6273.33","-1568.33",`)
+    for_programs = run_command("r c t --season --exact").stdout
+    expect for_programs.starts_with("area,") and for_programs.count(",=Río,") == 2
+  })
+}
+
+test "a season with no catch records has only a header" with scenarios {
+  with_tool(() => {
+    write_file("c", catches_file([]))
+    write_file("t", recoveries_file([]))
+    expect run_command("r c t --season").stdout.lines().size == 1
+  })
+}
+
 test "--season refuses bad records, and prints no summary" with scenarios {
   with_tool(() => {
     write_four_releases()
@@ -235,6 +397,11 @@ test "a repeated recovery gets a warning, and changes nothing" with scenarios {
     write_file("twice", recoveries_file(["a,7,coho,2026,1,B", "a,7,coho,2026,1,B"]))
     expect run_command("r c twice") == CommandResult {
       stdout: run_command("r c once").stdout,
+      stderr: "twice:3: warning: recovery a is repeated, and counts once\n",
+    }
+
+    expect run_command("r c twice --season") == CommandResult {
+      stdout: run_command("r c once --season").stdout,
       stderr: "twice:3: warning: recovery a is repeated, and counts once\n",
     }
   })
