@@ -260,27 +260,9 @@ fn codes_of(releases: [Frozen<Release>]) -> List<CodeCount> {
 fn mean_factor(codes: [CodeCount], tags: Size) -> Fraction {
   claim is_mean_factor(result, codes, tags)
 
-  var total = Fraction.of(0)
-  for at, code in codes {
-    spec earlier = codes[..at].map(done => fish_for(done))
-
-    // Nothing has been lost to rounding so far.
-    invariant total.is_ratio(fraction.sum_of(earlier))
-
-    factor = release_factor(code.release.value)
-    count = Fraction.of(code.tags)
-    fish = factor.times(count)
-    spec per_tag = Ratio {
-      top: code.release.tagged + code.release.untagged,
-      bottom: code.release.tagged,
-    }
-
-    proof fraction.ratios_multiply(factor, count, fish, per_tag, code.tags, 1)
-    next = total.plus(fish)
-    proof fraction.sum_grows(total, fish, next, earlier, fish_for(code))
-    total = next
-  }
-
+  total = fraction.sum(
+    codes.map(code => release_factor(code.release.value).times(Fraction.of(code.tags)))
+  )
   share = Fraction.of(1, tags)
   mean = total.times(share)
   spec all_fish = fraction.sum_of(codes.map(code => fish_for(code)))

@@ -111,16 +111,7 @@ pub spec fn Fraction.is_ratio(self, ratio: Ratio) -> Bool { @equals(ratio.top, r
 pub fn remainder(whole: Int, parts: [Fraction]) -> Fraction {
   claim result.completes(parts, whole)
 
-  var left = Fraction.of(whole)
-  for at, share in parts {
-    invariant left.completes(parts[..at], whole)
-
-    next = left.minus(share)
-    proof remainder_shrinks(left, share, next, sum_of(parts[..at].map(done => done.ratio())), whole)
-    left = next
-  }
-
-  left
+  Fraction.of(whole).minus(sum(parts))
 }
 
 // Whether this and the parts add up to exactly `whole`.

@@ -40,22 +40,3 @@ pub proof fn ratios_multiply(
   require both.equals(first.top() * second.top(), first.bottom() * second.bottom())
   claim both.equals(ratio.top * top, ratio.bottom * bottom)
 }
-
-proof fn remainder_shrinks(
-  left: Fraction,
-  share: Fraction,
-  next: Fraction,
-  taken: Ratio,
-  whole: Int,
-) {
-  require left.equals(whole * taken.bottom - taken.top, taken.bottom)
-  require next.equals(
-    left.top() * share.bottom() - share.top() * left.bottom(),
-    left.bottom() * share.bottom(),
-  )
-  claim next.equals(
-    whole * taken.bottom * share.bottom()
-      - (taken.top * share.bottom() + share.top() * taken.bottom),
-    taken.bottom * share.bottom(),
-  )
-}
