@@ -24,6 +24,11 @@ awk 'BEGIN {
 
 "$PROGRAM" releases catches recoveries > by_area
 "$PROGRAM" releases catches recoveries --totals > totals
+"$PROGRAM" releases catches recoveries --season > season
+"$PROGRAM" releases catches recoveries --season --totals > season_totals
+
+# At this rate, each area's weeks are all one pool, which has tags from nearly every release.
+"$PROGRAM" releases catches recoveries --season --totals --min-rate 100 > season_pooled
 
 # Each readable tag is in one row's week_tags.
 readable=$(tail -n +2 recoveries | grep -cv unreadable)
@@ -36,3 +41,17 @@ awk -F, 'NR > 1 { fish += $7 } END {
   if (error > NR * 0.005 || -error > NR * 0.005) { print "the totals are off by " error; exit 1 }
 }' totals
 grep -qx 'coho,2026,1,unknown,,,777.00,not_sampled.*' totals
+
+# In a summary too, each readable tag counts once, and the rows add up to the catch.
+cut -d, -f2- season > season_areas
+for summary in season_areas season_totals season_pooled; do
+  awk -F, -v readable="$readable" '
+    NR > 1 && $3 != "all_ages" { fish += $6; tags += $8 }
+    $3 == "all_ages" { all_ages += $8 }
+    END {
+      error = fish - (30 * 52 * 20000 + 777)
+      if (error > NR * 0.005 || -error > NR * 0.005) { print FILENAME " is off by " error; exit 1 }
+      if (tags != readable || all_ages != readable) { print FILENAME " miscounts tags"; exit 1 }
+    }' "$summary"
+  grep -q '^coho,2026,unknown,,,777.00,,,,,not_sampled,' "$summary"
+done
