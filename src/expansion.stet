@@ -260,14 +260,20 @@ fn codes_of(releases: [Frozen<Release>]) -> List<CodeCount> {
 fn mean_factor(codes: [CodeCount], tags: Size) -> Fraction {
   claim is_mean_factor(result, codes, tags)
 
-  total = fraction.sum(
-    codes.map(code => release_factor(code.release.value).times(Fraction.of(code.tags)))
-  )
+  fish = codes.map(fish_of)
+  total = fraction.sum(fish)
+  proof fraction.sum_matches(total, fish, codes.map(code => fish_for(code)))
   share = Fraction.of(1, tags)
   mean = total.times(share)
   spec all_fish = fraction.sum_of(codes.map(code => fish_for(code)))
   proof fraction.ratios_multiply(total, share, mean, all_fish, 1, tags)
   mean
+}
+
+fn fish_of(code: CodeCount) -> Fraction {
+  claim result.is_ratio(fish_for(code))
+
+  release_factor(code.release.value).times(Fraction.of(code.tags))
 }
 
 // How many of a release's fish there are for each one that has a tag.

@@ -45,11 +45,19 @@ pub fn Fraction.times(self, other: Fraction) -> Fraction {
 // Adds each half by itself. One by one, every small term would be added to a long total, which
 // would then have to be reduced again.
 pub fn sum(terms: [Fraction]) -> Fraction {
-  match terms {
-    [] => Fraction.of(0)
-    [only] => only
-    else => sum(terms[..terms.size / 2]).plus(sum(terms[terms.size / 2..]))
-  }
+  claim result.is_ratio(sum_of(terms.map(term => term.ratio())))
+
+  if terms.size == 0 { return Fraction.of(0) }
+  if terms.size == 1 { return terms[0] }
+
+  half = terms.size / 2
+  first = sum(terms[..half])
+  second = sum(terms[half..])
+  both = first.plus(second)
+  spec ratios = terms.map(term => term.ratio())
+  proof sums_join(ratios[..half], ratios[half..])
+  proof ratios_add(first, second, both, sum_of(ratios[..half]), sum_of(ratios[half..]))
+  both
 }
 
 // Returns `count` times all of the factors.
@@ -93,6 +101,15 @@ proof fn product_grows(so_far: Fraction, factor: Fraction, next: Fraction, top: 
 pub spec data Ratio { top: Int, bottom: Int }
 
 pub spec fn Fraction.ratio(self) -> Ratio { Ratio { top: @top(), bottom: @bottom() } }
+
+pub spec fn Ratio.plus(self, other: Ratio) -> Ratio {
+  Ratio { top: @top * other.bottom + other.top * @bottom, bottom: @bottom * other.bottom }
+}
+
+// Whether the two are the same number.
+pub spec fn Ratio.matches(self, other: Ratio) -> Bool {
+  @bottom > 0 and other.bottom > 0 and @top * other.bottom == other.top * @bottom
+}
 
 pub spec fn sum_of(terms: [Ratio]) -> Ratio {
   claim if terms.all(term => term.bottom > 0) { result.bottom > 0 }
@@ -154,13 +171,23 @@ pub fn Fraction.root_text(self) -> Text { with_point(@root_in_hundredths(), 2) }
 fn Fraction.root_in_hundredths(self) -> Integer {
   require not @is_negative()
 
+  // The true root is less than half a hundredth above the result, and at most that far below it.
+  claim result.value() >= 0
+  claim 200 * 200 * @top() < squared(2 * result.value() + 1) * @bottom()
+  claim result.value() == 0 or squared(2 * result.value() - 1) * @bottom() <= 200 * 200 * @top()
+
   // The root is worked out in whole halves of a hundredth, which is enough to round it.
   halves = whole_root(divide_down(@numerator.mul_int(200 * 200), @denominator))
   divide_down(halves.add_int(1), Integer.from_int(2))
 }
 
+spec fn squared(number: Int) -> Int { number * number }
+
 // The library's square root is tested but not proved, so this checks it.
 fn whole_root(number: Integer) -> Integer {
+  claim result.value() >= 0
+  claim squared(result.value()) <= number.value() < squared(result.value() + 1)
+
   root = number.magnitude.sqrt().to_integer()
   next = root.add_int(1)
   if root.mul(root).compare(number) > 0 or next.mul(next).compare(number) <= 0 {
