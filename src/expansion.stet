@@ -87,6 +87,8 @@ pub fn expand(weeks: [Week], min_rate: Percent) -> List<WeekResult> {
     is_shared_out(result[pool.start..pool.end])
   }
 
+  claim every found in result { has_rows_for_tags(found) }
+
   var results = List<WeekResult>()
   pools = pooling.pool_weeks(weeks, min_rate)
   for done, pool in pools {
@@ -97,6 +99,7 @@ pub fn expand(weeks: [Week], min_rate: Percent) -> List<WeekResult> {
       if weeks[at].sampled == 0 { found.estimates().is_empty() }
     }
 
+    invariant every found in results { has_rows_for_tags(found) }
     invariant every at, found in results { covers_tags(found.estimates(), weeks[at]) }
     invariant every pool_done in pools[..done] {
       pool_done.end <= results.size and is_expanded(results, weeks, pool_done, min_rate)
@@ -117,6 +120,7 @@ pub spec fn is_result_for(found: WeekResult, week: Week) -> Bool {
   found.stratum == week.stratum
     and found.caught == week.caught
     and found.sampled == week.sampled
+    and found.releases == week.tags.filter_map(tag => tag.release)
     and (found.outcome is :unknown(:not_sampled)) == (week.caught > 0 and week.sampled == 0)
 }
 
@@ -138,6 +142,9 @@ fn expand_pool(weeks: [Week], min_rate: Percent) -> List<WeekResult> {
   }
 
   claim is_shared_out(result)
+  claim every at, found in result { has_rows_for_tags(found) } by {
+    tags_have_rows(found, weeks, at, min_rate)
+  }
 
   releases = weeks.flat_map(week => week.tags.filter_map(tag => tag.release))
   sample = Sample {
@@ -332,6 +339,19 @@ fn estimate(group: Frozen<Group>, sample: Sample, week: Week, week_tags: Size) -
 pub spec fn adds_up(outcome: Outcome, caught: Int) -> Bool {
   :estimated(estimates, unassigned) = outcome else return true
   unassigned.completes(estimates.map(found => found.fish), caught)
+}
+
+// Whether each tag that was read in the week is in one of its estimates, and is only scaled up.
+pub spec fn has_rows_for_tags(found: WeekResult) -> Bool {
+  every release in found.releases {
+    can_scale_up(found.sample) and any one in found.estimates() {
+      is_from(release.value, one.group.origin, found.stratum.year)
+    }
+  }
+}
+
+pub spec fn can_scale_up(sample: Sample) -> Bool {
+  0 < sample.tags_read <= sample.tags_found <= sample.sampled <= sample.caught
 }
 
 pub spec fn covers_tags(estimates: [Estimate], week: Week) -> Bool {

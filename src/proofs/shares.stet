@@ -109,6 +109,23 @@ proof fn own_tags_are_covered(found: WeekResult, pool: [Week], at: Int, min_rate
   }
 }
 
+proof fn tags_have_rows(found: WeekResult, pool: [Week], at: Int, min_rate: Int) {
+  require 0 <= at < pool.size, is_expansion_of(found, pool[at], pool, min_rate)
+  require is_result_for(found, pool[at])
+  claim has_rows_for_tags(found)
+
+  prove every release in found.releases {
+    can_scale_up(found.sample) and any one in found.estimates() {
+      is_from(release.value, one.group.origin, found.stratum.year)
+    }
+  } by {
+    origin = origin_of(release.value, found.stratum.year)
+    prove tags_from(pool[at], origin) > 0
+    prove pool.sum(week => tags_from(week, origin)) > 0
+    counts_are_nested(pool, origin)
+  }
+}
+
 // In a product, a factor can be replaced by any ratio that it equals.
 proof fn swap_factor(
   product: Fraction,
