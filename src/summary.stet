@@ -1,6 +1,8 @@
 // Sums the rows of the weekly report by area over a whole season, and says how firm each sum is.
+part proofs/summary
+
 import ./expansion { Origin, Sample, WeekResult }
-import ./fraction { Fraction }
+import ./fraction { Fraction, Ratio, ratios_multiply, sum_of }
 import ./note { Note }
 import ./records { Release, Year }
 
@@ -15,7 +17,7 @@ pub data Place { area: Text?, species: Text, year: Year }
 // One weekly row, or the sum of several.
 pub data Total { fish: Fraction, notes: List<Note> }
 
-// One read tag, or all of those that an estimate rests on.
+// The read tags that an estimate rests on.
 pub data Evidence { tags: Int, variance: Fraction }
 
 pub fn Evidence.has_few_tags(self) -> Bool { @tags < enough_tags }
@@ -42,10 +44,30 @@ pub fn Block.percent(self, fish: Fraction) -> Fraction? {
 }
 
 pub fn summarize(weeks: [WeekResult], areas: Areas) -> List<Block> {
+  proved require every week in weeks { expansion.has_rows_for_tags(week) }
+
+  // Each week is in exactly one block, and each block has a week.
+  claim result.all_distinct(block => block.place)
+  claim every week in weeks {
+    any block in result { is_in(week, block.place, areas) }
+  }
+
+  claim every block in result {
+    any week in weeks { is_in(week, block.place, areas) }
+  }
+
+  // Each read tag counts once in the tags and variance of its hatchery and age, and of its block.
+  claim every block in result {
+    counts_tags(block, tags_in(weeks_in(weeks, block.place, areas)))
+  }
+
   by_place = weeks.group_by(week => place_of(week, areas))
-  by_place.keys()
-    .sorted_by(place => (place.area else "", place.species, place.year))
-    .map(place => block_of(place, by_place[place]))
+  places = by_place.keys().sorted_by(place => (place.area else "", place.species, place.year))
+  prove every place in places { by_place[place] == weeks_in(weeks, place, areas) } by {
+    filter_same(weeks, week => place_of(week, areas) == place, week => is_in(week, place, areas))
+  }
+
+  places.map(place => block_of(place, by_place[place]))
 }
 
 fn place_of(week: WeekResult, areas: Areas) -> Place {
@@ -57,8 +79,15 @@ fn place_of(week: WeekResult, areas: Areas) -> Place {
 }
 
 fn block_of(place: Place, weeks: [WeekResult]) -> Block {
-  hatcheries = hatcheries_of(ages_of(weeks))
+  proved require every week in weeks { expansion.has_rows_for_tags(week) }
+  claim result.place == place
+  claim counts_tags(result, tags_in(weeks))
+
+  ages = ages_of(weeks)
+  hatcheries = hatcheries_of(ages)
   evidence = combined(hatcheries.map(hatchery => hatchery.evidence))
+  proof ages_are_kept(hatcheries, ages)
+  proof evidence_adds_up(evidence, hatcheries, ages, tags_in(weeks))
   Block {
     place,
     caught: weeks.sum(week => i128(week.caught)),
@@ -73,17 +102,44 @@ fn block_of(place: Place, weeks: [WeekResult]) -> Block {
 
 // Returns a total for each hatchery and age, in order.
 fn ages_of(weeks: [WeekResult]) -> List<Age> {
-  rows = weeks.flat_map(hatchery_rows).group_by(row => row.origin)
-  tags = weeks.flat_map(read_tags).group_by(tag => tag.origin)
+  proved require every week in weeks { expansion.has_rows_for_tags(week) }
+  claim result.all_distinct(age => age.origin)
+  claim every tag in tags_in(weeks) {
+    any age in result { age.origin == tag.origin }
+  }
+
+  claim every age in result {
+    is_evidence_of(age.evidence, tags_from(tags_in(weeks), age.origin))
+  }
+
+  weekly = hatchery_rows(weeks)
+  rows = weekly.group_by(row => row.origin)
+  tags = read_tags(weeks).group_by(tag => tag.origin)
+  proof tags_are_in_rows(weeks)
+  prove every _, own in tags {
+    every tag in own { expansion.can_scale_up(tag.sample) }
+  }
+
+  prove every share in shares_in(weeks) { rows.has(share.origin) }
   origins = rows.keys().sorted()
-  origins.map(origin => Age {
+  prove every tag in tags_in(weeks) { origins.has(tag.origin) }
+  ages = origins.map(origin => Age {
     origin,
     total: total_of(rows[origin].map(row => row.total)),
-    evidence: combined(tags[origin].map(tag => tag.evidence)),
+    evidence: evidence_of(tags[origin]),
   })
+
+  prove ages.map(age => age.origin) == origins
+  ages
 }
 
 fn hatcheries_of(ages: [Age]) -> List<Hatchery> {
+  proved require every age in ages { is_valid(age.evidence) }
+  claim are_hatcheries_of(result, ages)
+  claim every hatchery in result {
+    is_combined(hatchery.evidence, hatchery.ages.map(age => age.evidence))
+  }
+
   by_name = ages.group_by(age => age.origin.hatchery)
   by_name.keys().map(name => Hatchery {
     name,
@@ -95,9 +151,20 @@ fn hatcheries_of(ages: [Age]) -> List<Hatchery> {
 
 data HatcheryRow { origin: Origin, total: Total }
 
-fn hatchery_rows(week: WeekResult) -> List<HatcheryRow> {
-  week.estimates()
-    .map(found => HatcheryRow { origin: found.group.origin, total: row_of(week, found.fish) })
+fn hatchery_rows(weeks: [WeekResult]) -> List<HatcheryRow> {
+  claim result.map(row => share_of(row)) == shares_in(weeks)
+
+  var rows = List<HatcheryRow>()
+  for at, week in weeks {
+    invariant rows.map(row => share_of(row)) == shares_in(weeks[..at])
+
+    own = week.estimates()
+      .map(found => HatcheryRow { origin: found.group.origin, total: row_of(week, found.fish) })
+    prove own.map(row => share_of(row)) == shares_of(week)
+    rows.append(own)
+  }
+
+  rows
 }
 
 fn unassigned_row(week: WeekResult) -> Total? {
@@ -123,27 +190,153 @@ fn total_if_any(rows: [Total]) -> Total? {
   if rows.is_empty() { none } else { total_of(rows) }
 }
 
-data ReadTag { origin: Origin, evidence: Evidence }
+// `sample` is that of the pool that the tag was read in.
+data ReadTag { origin: Origin, release: Frozen<Release>, sample: Sample }
 
 // A tag is taken from the week that it was found in, so it counts once however long its pool is.
-fn read_tags(week: WeekResult) -> List<ReadTag> {
-  week.releases.map(release => ReadTag {
+fn read_tags(weeks: [WeekResult]) -> List<ReadTag> {
+  claim result == tags_in(weeks)
+
+  weeks.flat_map(week => week.releases.map(release => ReadTag {
     origin: expansion.origin_of(release.value, week.stratum.year),
-    evidence: Evidence { tags: 1, variance: variance_of(release.value, week.sample) },
-  })
+    release,
+    sample: week.sample,
+  }))
 }
 
-// The variance of one tag from `release`, which was read in the pool that has this sample.
-fn variance_of(release: Release, sample: Sample) -> Fraction {
-  fish = Fraction.of(sample.caught, sample.sampled)
-    .times(Fraction.of(sample.tags_found, sample.tags_read))
-    .times(expansion.release_factor(release))
-  fish.times(fish.minus(Fraction.of(1)))
+fn evidence_of(tags: [ReadTag]) -> Evidence {
+  proved require every tag in tags { expansion.can_scale_up(tag.sample) }
+  claim is_evidence_of(result, tags)
+
+  variances = tags.map(variance_of)
+  variance = fraction.sum(variances)
+  proof fraction.sum_matches(variance, variances, tags.map(tag => tag_variance(tag)))
+  proof fraction.sum_is_not_negative(variance, variances)
+  Evidence { tags: tags.size, variance }
+}
+
+fn variance_of(tag: ReadTag) -> Fraction {
+  proved require expansion.can_scale_up(tag.sample)
+  claim result.ratio().matches(tag_variance(tag)) and result.top() >= 0
+
+  fish = fish_of(tag)
+  one = Fraction.of(1)
+  others = fish.minus(one)
+  variance = fish.times(others)
+  spec w = tag_fish(tag)
+  proof one_less(fish, one, others, w)
+  proof ratios_multiply(fish, others, variance, w, w.top - w.bottom, w.bottom)
+  proof variance_is_not_negative(variance, tag)
+  variance
+}
+
+fn fish_of(tag: ReadTag) -> Fraction {
+  claim result.is_ratio(tag_fish(tag))
+
+  Sample { caught, sampled, tags_found, tags_read, .. } = tag.sample
+  sample_factor = Fraction.of(caught, sampled)
+  read_factor = Fraction.of(tags_found, tags_read)
+  release_factor = expansion.release_factor(tag.release.value)
+  pool_factor = sample_factor.times(read_factor)
+  fish = pool_factor.times(release_factor)
+  spec per_sampled = Ratio { top: caught, bottom: sampled }
+  spec per_read = Ratio { top: caught * tags_found, bottom: sampled * tags_read }
+  spec released = tag.release.tagged + tag.release.untagged
+  proof ratios_multiply(sample_factor, read_factor, pool_factor, per_sampled, tags_found, tags_read)
+  proof ratios_multiply(pool_factor, release_factor, fish, per_read, released, tag.release.tagged)
+  fish
 }
 
 fn combined(parts: [Evidence]) -> Evidence {
-  Evidence {
-    tags: parts.sum(one => one.tags),
-    variance: fraction.sum(parts.map(one => one.variance)),
+  proved require every one in parts { is_valid(one) }
+  claim is_combined(result, parts)
+
+  variances = parts.map(one => one.variance)
+  variance = fraction.sum(variances)
+  proof fraction.sum_matches(variance, variances, parts.map(one => one.variance.ratio()))
+  proof fraction.sum_is_not_negative(variance, variances)
+  Evidence { tags: parts.sum(one => one.tags), variance }
+}
+
+pub spec fn is_in(week: WeekResult, place: Place, areas: Areas) -> Bool {
+  place.species == week.stratum.species
+    and place.year == week.stratum.year
+    and if areas is :apart { place.area == week.stratum.area } else { place.area is none }
+}
+
+pub spec fn weeks_in(weeks: [WeekResult], place: Place, areas: Areas) -> [WeekResult] {
+  weeks.filter(week => is_in(week, place, areas))
+}
+
+// The fish in one of the weekly report's rows for a hatchery and age.
+spec data Share { origin: Origin, fish: Ratio }
+
+spec fn shares_of(week: WeekResult) -> [Share] {
+  week.estimates().map(found => Share { origin: found.group.origin, fish: found.fish.ratio() })
+}
+
+spec fn shares_in(weeks: [WeekResult]) -> [Share] { weeks.flat_map(week => shares_of(week)) }
+
+spec fn tags_in(weeks: [WeekResult]) -> [ReadTag] {
+  weeks.flat_map(week => week.releases.map(release => ReadTag {
+    origin: Origin { hatchery: release.hatchery, age: week.stratum.year - release.brood_year },
+    release,
+    sample: week.sample,
+  }))
+}
+
+spec fn tags_from(tags: [ReadTag], origin: Origin) -> [ReadTag] {
+  tags.filter(tag => tag.origin == origin)
+}
+
+// The fish that a tag stands for, by its pool's two factors and its own release's.
+spec fn tag_fish(tag: ReadTag) -> Ratio {
+  Ratio {
+    top: tag.sample.caught * tag.sample.tags_found * (tag.release.tagged + tag.release.untagged),
+    bottom: tag.sample.sampled * tag.sample.tags_read * tag.release.tagged,
   }
+}
+
+// This is w × (w − 1).
+spec fn tag_variance(tag: ReadTag) -> Ratio {
+  w = tag_fish(tag)
+  Ratio { top: w.top * (w.top - w.bottom), bottom: w.bottom * w.bottom }
+}
+
+spec fn is_valid(evidence: Evidence) -> Bool { evidence.variance.top() >= 0 }
+
+spec fn is_evidence_of(evidence: Evidence, tags: [ReadTag]) -> Bool {
+  is_valid(evidence)
+    and evidence.tags == tags.size
+    and evidence.variance.ratio().matches(sum_of(tags.map(tag => tag_variance(tag))))
+}
+
+spec fn is_combined(evidence: Evidence, parts: [Evidence]) -> Bool {
+  is_valid(evidence)
+    and evidence.tags == parts.sum(one => one.tags)
+    and evidence.variance.ratio().matches(sum_of(parts.map(one => one.variance.ratio())))
+}
+
+// Whether each hatchery comes once, with only its own ages, and each of those once.
+spec fn has_distinct_rows(hatcheries: [Hatchery]) -> Bool {
+  hatcheries.all_distinct(hatchery => hatchery.name) and every hatchery in hatcheries {
+    hatchery.ages.all_distinct(age => age.origin)
+      and every age in hatchery.ages { age.origin.hatchery == hatchery.name }
+  }
+}
+
+spec fn has_age(hatcheries: [Hatchery], origin: Origin) -> Bool {
+  any hatchery in hatcheries {
+    any age in hatchery.ages { age.origin == origin }
+  }
+}
+
+spec fn counts_tags(block: Block, tags: [ReadTag]) -> Bool {
+  has_distinct_rows(block.hatcheries)
+    and (every tag in tags { has_age(block.hatcheries, tag.origin) })
+    and is_evidence_of(block.evidence, tags)
+    and every hatchery in block.hatcheries {
+      is_combined(hatchery.evidence, hatchery.ages.map(age => age.evidence))
+        and every age in hatchery.ages { is_evidence_of(age.evidence, tags_from(tags, age.origin)) }
+    }
 }

@@ -60,3 +60,93 @@ pub proof fn ratios_multiply(
   require both.equals(first.top() * second.top(), first.bottom() * second.bottom())
   claim both.equals(ratio.top * top, ratio.bottom * bottom)
 }
+
+// A sum can be split in two by a test of its items.
+proof fn sum_splits<T: Exact>(items: [T], is_first: fn(T) -> Bool, amount: fn(T) -> Ratio) {
+  claim sum_of(items.map(amount)) == sum_of(items.filter(is_first).map(amount))
+    .plus(sum_of(items.filter(item => not is_first(item)).map(amount)))
+
+  if items.last() is some(last) {
+    earlier = items[..items.size - 1]
+    first = earlier.filter(is_first).map(amount)
+    second = earlier.filter(item => not is_first(item)).map(amount)
+    sum_splits(earlier, is_first, amount)
+    prove items.map(amount) == earlier.map(amount) + [amount(last)]
+    prove sum_of(items.map(amount)) == sum_of(earlier.map(amount)).plus(amount(last))
+    if is_first(last) {
+      prove items.filter(is_first).map(amount) == first + [amount(last)]
+      prove items.filter(item => not is_first(item)).map(amount) == second
+      prove sum_of(first + [amount(last)]) == sum_of(first).plus(amount(last))
+    } else {
+      prove items.filter(is_first).map(amount) == first
+      prove items.filter(item => not is_first(item)).map(amount) == second + [amount(last)]
+      prove sum_of(second + [amount(last)]) == sum_of(second).plus(amount(last))
+    }
+
+    terms_regroup(sum_of(first), sum_of(second), amount(last))
+  }
+}
+
+pub proof fn terms_regroup(a: Ratio, b: Ratio, c: Ratio) {
+  claim a.plus(b).plus(c) == a.plus(b.plus(c))
+  claim a.plus(b).plus(c) == a.plus(c).plus(b)
+}
+
+pub proof fn filter_narrows<T: Exact>(items: [T], wide: fn(T) -> Bool, narrow: fn(T) -> Bool) {
+  require every item in items { wide(item) or not narrow(item) }
+  claim items.filter(wide).filter(narrow) == items.filter(narrow)
+
+  if items.size > 0 { filter_narrows(items[..items.size - 1], wide, narrow) }
+}
+
+// If each item has one of the keys, then the totals for the keys add up to the sum of all the
+// items.
+pub proof fn totals_add_up<T: Exact, K: Exact + Equal>(
+  items: [T],
+  key: fn(T) -> K,
+  amount: fn(T) -> Ratio,
+  keys: [K],
+  totals: [Ratio],
+) {
+  require keys.all_distinct(name => name), every item in items { keys.has(key(item)) }
+  require totals.size == keys.size
+  require every at, name in keys {
+    totals[at].matches(sum_of(items.filter(item => key(item) == name).map(amount)))
+  }
+
+  claim sum_of(totals).matches(sum_of(items.map(amount)))
+
+  if keys.size > 0 {
+    last = keys.size - 1
+    own_key = keys[last]
+    own = items.filter(item => key(item) == own_key)
+    others = items.filter(item => key(item) != own_key)
+    prove every name in keys[..last] {
+      others.filter(item => key(item) == name) == items.filter(item => key(item) == name)
+    } by {
+      filter_narrows(items, item => key(item) != own_key, item => key(item) == name)
+    }
+
+    totals_add_up(others, key, amount, keys[..last], totals[..last])
+    sum_splits(items, item => key(item) != own_key, amount)
+    additions_match(
+      sum_of(totals[..last]),
+      sum_of(others.map(amount)),
+      totals[last],
+      sum_of(own.map(amount)),
+    )
+  }
+}
+
+pub proof fn sum_is_not_negative(total: Fraction, terms: [Fraction]) {
+  require total.is_ratio(sum_of(terms.map(term => term.ratio())))
+  require every term in terms { term.top() >= 0 }
+  claim total.top() >= 0
+
+  top_is_not_negative(terms.map(term => term.ratio()))
+}
+
+proof fn top_is_not_negative(terms: [Ratio]) {
+  require every term in terms { term.top >= 0 and term.bottom > 0 }
+  claim sum_of(terms).top >= 0
+}
