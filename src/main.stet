@@ -79,6 +79,14 @@ fn main() -> u8 {
     last expansion.expand returned results and identical(given, results)
   }
 
+  claim before summary.summarize(given, _) {
+    last expansion.expand returned results and identical(given, results)
+  }
+
+  claim before report.season(given, _, _) {
+    last summary.summarize returned blocks and identical(given, blocks)
+  }
+
   // The weeks are pooled by the rate that was asked for.
   claim before expansion.expand(_, min_rate) {
     last cli.read<Options> returned asked and min_rate == asked.min_rate

@@ -40,11 +40,15 @@ pub data Block {
 
 // Returns none if none of the catch is known, or there's no catch.
 pub fn Block.percent(self, fish: Fraction) -> Fraction? {
+  claim (result is none) == (@known == 0)
+  claim if result is some(percent) { percent.equals(100 * fish.top(), @known * fish.bottom()) }
+
   if @known == 0 { none } else { fish.times(Fraction.of(100, @known)) }
 }
 
 pub fn summarize(weeks: [WeekResult], areas: Areas) -> List<Block> {
   proved require every week in weeks { expansion.has_rows_for_tags(week) }
+  proved require every week in weeks { expansion.adds_up(week.outcome, week.caught) }
 
   // Each week is in exactly one block, and each block has a week.
   claim result.all_distinct(block => block.place)
@@ -60,6 +64,10 @@ pub fn summarize(weeks: [WeekResult], areas: Areas) -> List<Block> {
   claim every block in result {
     counts_tags(block, tags_in(weeks_in(weeks, block.place, areas)))
   }
+
+  // Each row sums its own weekly rows, and no fish is lost or made up.
+  claim every block in result { sums_fish(block, weeks_in(weeks, block.place, areas)) }
+  claim every block in result { adds_up(block) }
 
   by_place = weeks.group_by(week => place_of(week, areas))
   places = by_place.keys().sorted_by(place => (place.area else "", place.species, place.year))
@@ -80,24 +88,30 @@ fn place_of(week: WeekResult, areas: Areas) -> Place {
 
 fn block_of(place: Place, weeks: [WeekResult]) -> Block {
   proved require every week in weeks { expansion.has_rows_for_tags(week) }
+  proved require every week in weeks { expansion.adds_up(week.outcome, week.caught) }
   claim result.place == place
   claim counts_tags(result, tags_in(weeks))
+  claim sums_fish(result, weeks)
+  claim adds_up(result)
 
   ages = ages_of(weeks)
   hatcheries = hatcheries_of(ages)
   evidence = combined(hatcheries.map(hatchery => hatchery.evidence))
   proof ages_are_kept(hatcheries, ages)
   proof evidence_adds_up(evidence, hatcheries, ages, tags_in(weeks))
-  Block {
+  block = Block {
     place,
     caught: weeks.sum(week => i128(week.caught)),
     sampled: weeks.sum(week => i128(week.sampled)),
     known: weeks.sum(week => if week.outcome is :unknown(_) { 0 } else { i128(week.caught) }),
     hatcheries,
     evidence,
-    unassigned: total_if_any(weeks.filter_map(unassigned_row)),
-    unknown: total_if_any(weeks.filter_map(unknown_row)),
+    unassigned: unassigned_of(weeks),
+    unknown: unknown_of(weeks),
   }
+
+  proof fish_add_up(block, ages, weeks)
+  block
 }
 
 // Returns a total for each hatchery and age, in order.
@@ -112,6 +126,8 @@ fn ages_of(weeks: [WeekResult]) -> List<Age> {
     is_evidence_of(age.evidence, tags_from(tags_in(weeks), age.origin))
   }
 
+  claim are_ages_of(result, shares_in(weeks))
+
   weekly = hatchery_rows(weeks)
   rows = weekly.group_by(row => row.origin)
   tags = read_tags(weeks).group_by(tag => tag.origin)
@@ -121,6 +137,13 @@ fn ages_of(weeks: [WeekResult]) -> List<Age> {
   }
 
   prove every share in shares_in(weeks) { rows.has(share.origin) }
+  prove every origin, own in rows {
+    own.map(row => row.total).map(total => total.fish.ratio())
+      == fish_from(shares_in(weeks), origin)
+  } by {
+    rows_are_shares(weekly, origin)
+  }
+
   origins = rows.keys().sorted()
   prove every tag in tags_in(weeks) { origins.has(tag.origin) }
   ages = origins.map(origin => Age {
@@ -136,6 +159,7 @@ fn ages_of(weeks: [WeekResult]) -> List<Age> {
 fn hatcheries_of(ages: [Age]) -> List<Hatchery> {
   proved require every age in ages { is_valid(age.evidence) }
   claim are_hatcheries_of(result, ages)
+  claim every hatchery in result { is_total_of(hatchery.total, fish_by_age(hatchery)) }
   claim every hatchery in result {
     is_combined(hatchery.evidence, hatchery.ages.map(age => age.evidence))
   }
@@ -167,27 +191,45 @@ fn hatchery_rows(weeks: [WeekResult]) -> List<HatcheryRow> {
   rows
 }
 
-fn unassigned_row(week: WeekResult) -> Total? {
-  if week.outcome is :estimated(_, unassigned) { row_of(week, unassigned) } else { none }
+fn unassigned_of(weeks: [WeekResult]) -> Total? {
+  claim is_total_if_any(result, unassigned_in(weeks))
+
+  rows = weeks.filter_map(week => if week.outcome is :estimated(_, fish) {
+    row_of(week, fish)
+  } else {
+    none
+  })
+
+  prove rows.map(row => row.fish.ratio()) == unassigned_in(weeks)
+  if rows.is_empty() { none } else { total_of(rows) }
 }
 
-fn unknown_row(week: WeekResult) -> Total? {
-  if week.outcome is :unknown(_) { row_of(week, Fraction.of(week.caught)) } else { none }
+fn unknown_of(weeks: [WeekResult]) -> Total? {
+  claim is_total_if_any(result, unknown_in(weeks))
+
+  rows = weeks
+    .filter(week => week.outcome is :unknown(_))
+    .map(week => row_of(week, Fraction.of(week.caught)))
+  if rows.is_empty() { return none }
+
+  total = total_of(rows)
+  proof fraction.sum_matches(total.fish, rows.map(row => row.fish), unknown_in(weeks))
+  total
 }
 
 fn row_of(week: WeekResult, fish: Fraction) -> Total {
+  claim result.fish == fish
+
   Total { fish, notes: Note.all.filter(one => one.applies_to(week)) }
 }
 
 fn total_of(rows: [Total]) -> Total {
+  claim is_total_of(result, rows.map(row => row.fish.ratio()))
+
   Total {
     fish: fraction.sum(rows.map(row => row.fish)),
     notes: Note.all.filter(one => rows.any(row => row.notes.has(one))),
   }
-}
-
-fn total_if_any(rows: [Total]) -> Total? {
-  if rows.is_empty() { none } else { total_of(rows) }
 }
 
 // `sample` is that of the pool that the tag was read in.
@@ -339,4 +381,57 @@ spec fn counts_tags(block: Block, tags: [ReadTag]) -> Bool {
       is_combined(hatchery.evidence, hatchery.ages.map(age => age.evidence))
         and every age in hatchery.ages { is_evidence_of(age.evidence, tags_from(tags, age.origin)) }
     }
+}
+
+spec fn fish_from(shares: [Share], origin: Origin) -> [Ratio] {
+  shares.filter(share => share.origin == origin).map(share => share.fish)
+}
+
+spec fn unassigned_in(weeks: [WeekResult]) -> [Ratio] {
+  weeks.filter_map(week => if week.outcome is :estimated(_, fish) { fish.ratio() } else { none })
+}
+
+spec fn unknown_in(weeks: [WeekResult]) -> [Ratio] {
+  weeks
+    .filter(week => week.outcome is :unknown(_))
+    .map(week => Ratio { top: week.caught, bottom: 1 })
+}
+
+spec fn fish_by_age(hatchery: Hatchery) -> [Ratio] {
+  hatchery.ages.map(age => age.total.fish.ratio())
+}
+
+spec fn is_total_of(total: Total, fish: [Ratio]) -> Bool {
+  total.fish.ratio().matches(sum_of(fish))
+}
+
+spec fn is_total_if_any(total: Total?, fish: [Ratio]) -> Bool {
+  if total is some(sum) { fish.size > 0 and is_total_of(sum, fish) } else { fish.size == 0 }
+}
+
+spec fn sums_fish(block: Block, weeks: [WeekResult]) -> Bool {
+  block.caught == weeks.sum(week => week.caught)
+    and block.sampled == weeks.sum(week => week.sampled)
+    and block.known
+      == weeks.sum(week => if week.outcome is :estimated(_, _) { week.caught } else { 0 })
+    and is_total_if_any(block.unassigned, unassigned_in(weeks))
+    and is_total_if_any(block.unknown, unknown_in(weeks))
+    and (every share in shares_in(weeks) { has_age(block.hatcheries, share.origin) })
+    and every hatchery in block.hatcheries {
+      is_total_of(hatchery.total, fish_by_age(hatchery)) and every age in hatchery.ages {
+        is_total_of(age.total, fish_from(shares_in(weeks), age.origin))
+      }
+    }
+}
+
+// Whether the rows for each hatchery and age, and those for the rest, come to exactly the catch.
+spec fn adds_up(block: Block) -> Bool {
+  sum_of(block.hatcheries.map(hatchery => sum_of(fish_by_age(hatchery))))
+    .plus(fish_in(block.unassigned))
+    .plus(fish_in(block.unknown))
+    .matches(Ratio { top: block.caught, bottom: 1 })
+}
+
+spec fn fish_in(total: Total?) -> Ratio {
+  if total is some(sum) { sum.fish.ratio() } else { Ratio { top: 0, bottom: 1 } }
 }

@@ -87,7 +87,11 @@ proof fn sum_splits<T: Exact>(items: [T], is_first: fn(T) -> Bool, amount: fn(T)
   }
 }
 
-pub proof fn terms_regroup(a: Ratio, b: Ratio, c: Ratio) {
+pub proof fn pairs_regroup(a: Ratio, b: Ratio, c: Ratio, d: Ratio) {
+  claim a.plus(b).plus(c.plus(d)) == a.plus(c).plus(b.plus(d))
+}
+
+proof fn terms_regroup(a: Ratio, b: Ratio, c: Ratio) {
   claim a.plus(b).plus(c) == a.plus(b.plus(c))
   claim a.plus(b).plus(c) == a.plus(c).plus(b)
 }

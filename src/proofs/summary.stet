@@ -143,3 +143,127 @@ proof fn counts_add_up<T: Exact, K: Exact + Equal>(
     counts_add_up(others, key, amount, keys[..last], totals[..last])
   }
 }
+
+spec fn are_ages_of(ages: [Age], shares: [Share]) -> Bool {
+  (every share in shares {
+    any age in ages { age.origin == share.origin }
+  }) and every age in ages { is_total_of(age.total, fish_from(shares, age.origin)) }
+}
+
+proof fn rows_are_shares(rows: [HatcheryRow], origin: Origin) {
+  claim rows.filter(row => row.origin == origin).map(row => row.total.fish.ratio())
+    == fish_from(rows.map(row => share_of(row)), origin)
+
+  if rows.size > 0 { rows_are_shares(rows[..rows.size - 1], origin) }
+}
+
+proof fn fish_add_up(block: Block, ages: [Age], weeks: [WeekResult]) {
+  require every week in weeks { expansion.adds_up(week.outcome, week.caught) }
+  require are_hatcheries_of(block.hatcheries, ages), ages.all_distinct(age => age.origin)
+  require are_ages_of(ages, shares_in(weeks)), block.caught == weeks.sum(week => week.caught)
+  require is_total_if_any(block.unassigned, unassigned_in(weeks))
+  require is_total_if_any(block.unknown, unknown_in(weeks))
+  claim adds_up(block)
+
+  names = block.hatcheries.map(hatchery => hatchery.name)
+  origins = ages.map(age => age.origin)
+  by_hatchery = block.hatcheries.map(hatchery => sum_of(fish_by_age(hatchery)))
+  by_age = ages.map(age => age.total.fish.ratio())
+  fraction.totals_add_up(
+    shares_in(weeks),
+    share => share.origin,
+    share => share.fish,
+    origins,
+    by_age,
+  )
+  fraction.totals_add_up(
+    ages,
+    age => age.origin.hatchery,
+    age => age.total.fish.ratio(),
+    names,
+    by_hatchery,
+  )
+
+  credited = sum_of(by_hatchery)
+  (shares, unassigned, unknown) =
+    (credited_in(weeks), sum_of(unassigned_in(weeks)), sum_of(unknown_in(weeks)))
+  fraction.matches_chain(credited, sum_of(by_age), shares)
+  fraction.additions_match(credited, shares, fish_in(block.unassigned), unassigned)
+  known = credited.plus(fish_in(block.unassigned))
+  fraction.additions_match(known, shares.plus(unassigned), fish_in(block.unknown), unknown)
+  weeks_add_up(weeks)
+  fraction.matches_chain(known.plus(fish_in(block.unknown)), fish_of_weeks(weeks), Ratio {
+    top: block.caught,
+    bottom: 1,
+  })
+}
+
+spec fn credited_in(weeks: [WeekResult]) -> Ratio {
+  sum_of(shares_in(weeks).map(share => share.fish))
+}
+
+spec fn fish_of_weeks(weeks: [WeekResult]) -> Ratio {
+  credited_in(weeks).plus(sum_of(unassigned_in(weeks))).plus(sum_of(unknown_in(weeks)))
+}
+
+proof fn weeks_add_up(weeks: [WeekResult]) {
+  require every week in weeks { expansion.adds_up(week.outcome, week.caught) }
+  claim fish_of_weeks(weeks).matches(Ratio { top: weeks.sum(week => week.caught), bottom: 1 })
+
+  if weeks.last() is some(last) {
+    earlier = weeks[..weeks.size - 1]
+    weeks_add_up(earlier)
+    week_adds_up(last)
+    weeks_join(earlier, [last])
+    prove weeks == earlier + [last]
+    fraction.additions_match(
+      fish_of_weeks(earlier),
+      Ratio { top: earlier.sum(week => week.caught), bottom: 1 },
+      fish_of_weeks([last]),
+      Ratio { top: last.caught, bottom: 1 },
+    )
+  }
+}
+
+proof fn week_adds_up(week: WeekResult) {
+  require expansion.adds_up(week.outcome, week.caught)
+  claim fish_of_weeks([week]).matches(Ratio { top: week.caught, bottom: 1 })
+
+  prove shares_in([week]).map(share => share.fish)
+    == week.estimates().map(found => found.fish).map(fish => fish.ratio())
+
+  if week.outcome is :estimated(_, fish) {
+    prove unassigned_in([week]) == [fish.ratio()] and unknown_in([week]).size == 0
+  } else {
+    prove unassigned_in([week]).size == 0
+      and unknown_in([week]) == [Ratio { top: week.caught, bottom: 1 }]
+  }
+}
+
+proof fn weeks_join(first: [WeekResult], second: [WeekResult]) {
+  claim fish_of_weeks(first + second) == fish_of_weeks(first).plus(fish_of_weeks(second))
+
+  both = first + second
+  prove shares_in(both).map(share => share.fish)
+    == shares_in(first).map(share => share.fish) + shares_in(second).map(share => share.fish)
+  prove unassigned_in(both) == unassigned_in(first) + unassigned_in(second)
+  prove unknown_in(both) == unknown_in(first) + unknown_in(second)
+  fraction.sums_join(
+    shares_in(first).map(share => share.fish),
+    shares_in(second).map(share => share.fish),
+  )
+  fraction.sums_join(unassigned_in(first), unassigned_in(second))
+  fraction.sums_join(unknown_in(first), unknown_in(second))
+  fraction.pairs_regroup(
+    credited_in(first),
+    credited_in(second),
+    sum_of(unassigned_in(first)),
+    sum_of(unassigned_in(second)),
+  )
+  fraction.pairs_regroup(
+    credited_in(first).plus(sum_of(unassigned_in(first))),
+    credited_in(second).plus(sum_of(unassigned_in(second))),
+    sum_of(unknown_in(first)),
+    sum_of(unknown_in(second)),
+  )
+}
