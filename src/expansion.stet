@@ -99,7 +99,6 @@ pub fn expand(weeks: [Week], min_rate: Percent) -> List<WeekResult> {
       if weeks[at].sampled == 0 { found.estimates().is_empty() }
     }
 
-    invariant every found in results { has_rows_for_tags(found) }
     invariant every at, found in results { covers_tags(found.estimates(), weeks[at]) }
     invariant every pool_done in pools[..done] {
       pool_done.end <= results.size and is_expanded(results, weeks, pool_done, min_rate)

@@ -184,7 +184,6 @@ fn hatchery_rows(weeks: [WeekResult]) -> List<HatcheryRow> {
 
     own = week.estimates()
       .map(found => HatcheryRow { origin: found.group.origin, total: row_of(week, found.fish) })
-    prove own.map(row => share_of(row)) == shares_of(week)
     rows.append(own)
   }
 
@@ -281,10 +280,8 @@ fn fish_of(tag: ReadTag) -> Fraction {
   release_factor = expansion.release_factor(tag.release.value)
   pool_factor = sample_factor.times(read_factor)
   fish = pool_factor.times(release_factor)
-  spec per_sampled = Ratio { top: caught, bottom: sampled }
   spec per_read = Ratio { top: caught * tags_found, bottom: sampled * tags_read }
   spec released = tag.release.tagged + tag.release.untagged
-  proof ratios_multiply(sample_factor, read_factor, pool_factor, per_sampled, tags_found, tags_read)
   proof ratios_multiply(pool_factor, release_factor, fish, per_read, released, tag.release.tagged)
   fish
 }

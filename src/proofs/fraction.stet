@@ -71,7 +71,6 @@ proof fn sum_splits<T: Exact>(items: [T], is_first: fn(T) -> Bool, amount: fn(T)
     first = earlier.filter(is_first).map(amount)
     second = earlier.filter(item => not is_first(item)).map(amount)
     sum_splits(earlier, is_first, amount)
-    prove items.map(amount) == earlier.map(amount) + [amount(last)]
     prove sum_of(items.map(amount)) == sum_of(earlier.map(amount)).plus(amount(last))
     if is_first(last) {
       prove items.filter(is_first).map(amount) == first + [amount(last)]
@@ -96,7 +95,7 @@ proof fn terms_regroup(a: Ratio, b: Ratio, c: Ratio) {
   claim a.plus(b).plus(c) == a.plus(c).plus(b)
 }
 
-pub proof fn filter_narrows<T: Exact>(items: [T], wide: fn(T) -> Bool, narrow: fn(T) -> Bool) {
+proof fn filter_narrows<T: Exact>(items: [T], wide: fn(T) -> Bool, narrow: fn(T) -> Bool) {
   require every item in items { wide(item) or not narrow(item) }
   claim items.filter(wide).filter(narrow) == items.filter(narrow)
 

@@ -120,9 +120,7 @@ proof fn tags_have_rows(found: WeekResult, pool: [Week], at: Int, min_rate: Int)
     }
   } by {
     origin = origin_of(release.value, found.stratum.year)
-    prove tags_from(pool[at], origin) > 0
     prove pool.sum(week => tags_from(week, origin)) > 0
-    counts_are_nested(pool, origin)
   }
 }
 

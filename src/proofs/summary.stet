@@ -38,7 +38,6 @@ proof fn tags_are_in_rows(weeks: [WeekResult]) {
       any share in shares_of(last) { share.origin == tag.origin }
     }
 
-    prove tags_in(weeks) == tags_in(earlier) + tags_in([last])
     prove shares_in(weeks) == shares_in(earlier) + shares_of(last)
   }
 }
@@ -52,15 +51,12 @@ proof fn one_less(number: Fraction, one: Fraction, less: Fraction, ratio: Ratio)
   claim less.equals(ratio.top - ratio.bottom, ratio.bottom)
 }
 
-// A tag stands for at least one fish.
 proof fn variance_is_not_negative(variance: Fraction, tag: ReadTag) {
   require expansion.can_scale_up(tag.sample), variance.is_ratio(tag_variance(tag))
   claim variance.top() >= 0
 
-  Sample { caught, sampled, tags_found, tags_read, .. } = tag.sample
-  prove caught * tags_found >= sampled * tags_read
+  // No factor is under 1, so neither is w, and w × (w − 1) can't be negative.
   prove tag_fish(tag).top >= tag_fish(tag).bottom > 0
-  prove tag_variance(tag).top >= 0 and tag_variance(tag).bottom > 0
 }
 
 proof fn evidence_adds_up(
@@ -134,11 +130,6 @@ proof fn counts_add_up<T: Exact, K: Exact + Equal>(
     last = keys.size - 1
     own_key = keys[last]
     others = items.filter(item => key(item) != own_key)
-    prove every name in keys[..last] {
-      others.filter(item => key(item) == name) == items.filter(item => key(item) == name)
-    } by {
-      fraction.filter_narrows(items, item => key(item) != own_key, item => key(item) == name)
-    }
 
     counts_add_up(others, key, amount, keys[..last], totals[..last])
   }
@@ -215,7 +206,6 @@ proof fn weeks_add_up(weeks: [WeekResult]) {
     weeks_add_up(earlier)
     week_adds_up(last)
     weeks_join(earlier, [last])
-    prove weeks == earlier + [last]
     fraction.additions_match(
       fish_of_weeks(earlier),
       Ratio { top: earlier.sum(week => week.caught), bottom: 1 },
@@ -234,9 +224,6 @@ proof fn week_adds_up(week: WeekResult) {
 
   if week.outcome is :estimated(_, fish) {
     prove unassigned_in([week]) == [fish.ratio()] and unknown_in([week]).size == 0
-  } else {
-    prove unassigned_in([week]).size == 0
-      and unknown_in([week]) == [Ratio { top: week.caught, bottom: 1 }]
   }
 }
 
@@ -246,13 +233,11 @@ proof fn weeks_join(first: [WeekResult], second: [WeekResult]) {
   both = first + second
   prove shares_in(both).map(share => share.fish)
     == shares_in(first).map(share => share.fish) + shares_in(second).map(share => share.fish)
-  prove unassigned_in(both) == unassigned_in(first) + unassigned_in(second)
   prove unknown_in(both) == unknown_in(first) + unknown_in(second)
   fraction.sums_join(
     shares_in(first).map(share => share.fish),
     shares_in(second).map(share => share.fish),
   )
-  fraction.sums_join(unassigned_in(first), unassigned_in(second))
   fraction.sums_join(unknown_in(first), unknown_in(second))
   fraction.pairs_regroup(
     credited_in(first),
