@@ -2,13 +2,20 @@
 
 ## Open questions about the spec
 
-None.
+1. **Should `--pool` take in a week that had catch but no sample?** The ticket pools the range's
+   weeks "whatever their sampling rates", but that would credit unsampled catch to a hatchery,
+   against rule 3. So such a week stays alone and unknown, and the range's weeks on each side of it
+   form a pool of their own, since they aren't adjacent (rule 2).
+2. **Should `--pool` reach across a week that is missing from the catches?** The ticket covers
+   closed weeks, and catches that begin or end inside the range, but not a gap in the middle. Rule 2
+   pools only adjacent weeks, so each side is a pool of its own. To join them, enter the missing
+   week with a catch of 0.
 
 ## Rules that must always hold
 
 1. Each recovered tag counts once: none is dropped, and none is counted twice.
 2. A week is pooled only with adjacent weeks in the same area and species, and only because one of
-   them was sampled too thinly. Every week is in exactly one pool.
+   them was sampled too thinly or `--pool` names them. Every week is in exactly one pool.
 3. Catch that nobody sampled is reported as unknown, and is never credited to a hatchery.
 4. A week's estimate is exactly its tags times the factors that are shown beside it. Nothing is
    rounded until it is printed.
@@ -24,6 +31,8 @@ None.
 11. Each read tag counts once in the `tags` and `variance` of its hatchery and age, however many
     weeks its pool covers.
 12. A variance is never negative, and `std_error` is its true square root, correctly rounded.
+13. No pool has weeks both inside and outside the range of `--pool`.
+14. Without `--pool`, no week counts as inside a range, so only thin weeks cause pooling.
 
 ## Other rules
 
@@ -53,7 +62,13 @@ None.
 - There is no longest pool, and since pools form in order, they aren't always the shortest possible.
 - If both neighbors give a thin pool the same rate, it joins the earlier.
 - A week that is missing from the catches, has a catch of 0 or wasn't sampled separates the weeks on
-  either side. A week with a catch of 0 is reported as 0 fish unassigned.
+  either side, except that a catch of 0 doesn't inside the range of `--pool`. A week with a catch of
+  0 is reported as 0 fish unassigned.
+- A closed week in a named pool has the pool's notes `thin` and `no_tag_read`, and with the latter
+  its 0 fish are unknown. It counts for `pool_first_week` and `pool_last_week`. A pool of only closed
+  weeks isn't thin.
+- The numbers of `--pool` may have leading zeros, as in `05-09`, but no sign or space. Any other
+  option may be given twice, and the last one counts.
 - Rows are sorted by area (as text), species, year, week, hatchery and age.
 - In the weekly report with `--totals`, a row has the notes of every area for that species and week.
   A summary's row has only the notes of the rows by area that it sums, even those of 0 fish.
