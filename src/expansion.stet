@@ -70,7 +70,7 @@ pub fn expand(weeks: [Week], min_rate: Percent) -> List<WeekResult> {
   claim every found in result { adds_up(found.outcome, found.caught) }
 
   // Each week is expanded from its own pool's sample.
-  claim every pool in pooling.pool_weeks(weeks, min_rate) {
+  claim every pool in pooling.pool_weeks(weeks, min_rate, none) {
     is_expanded(result, weeks, pool, min_rate)
   }
 
@@ -83,14 +83,14 @@ pub fn expand(weeks: [Week], min_rate: Percent) -> List<WeekResult> {
   claim every at, week in weeks { covers_tags(result[at].estimates(), week) }
 
   // Sharing a pool's fish among its weeks neither makes nor loses any.
-  claim every pool in pooling.pool_weeks(weeks, min_rate) {
+  claim every pool in pooling.pool_weeks(weeks, min_rate, none) {
     is_shared_out(result[pool.start..pool.end])
   }
 
   claim every found in result { has_rows_for_tags(found) }
 
   var results = List<WeekResult>()
-  pools = pooling.pool_weeks(weeks, min_rate)
+  pools = pooling.pool_weeks(weeks, min_rate, none)
   for done, pool in pools {
     invariant results.size == if done == 0 { 0 } else { pools[done - 1].end }
     invariant results.size <= weeks.size

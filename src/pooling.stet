@@ -1,15 +1,21 @@
-// Joins weeks that were sampled too thinly to the weeks beside them.
+// Joins the weeks that the user named, and joins weeks that were sampled too thinly to the weeks
+// beside them.
 import ./fraction { Fraction }
 import ./linking { Week }
+import ./records { WeekNumber }
 
 pub type Percent = Int where 0 <= it <= 100
+
+// The weeks that the user named, to be pooled whatever their sampling rates.
+pub data WeekRange { first: WeekNumber, last: WeekNumber } where first < last
 
 // The weeks at start..end, which share one sample. Most pools are a single week.
 pub data Pool { start: Size, end: Size }
 
 // Goes through the weeks in order. While the newest pool is thin, it takes in the pool before it or
-// the week after it, whichever gives it the higher sampling rate.
-pub fn pool_weeks(weeks: [Week], min_rate: Percent) -> List<Pool> {
+// the week after it, whichever gives it the higher sampling rate. A pool in the named range takes
+// in all that it can, thin or not.
+pub fn pool_weeks(weeks: [Week], min_rate: Percent, named: WeekRange?) -> List<Pool> {
   proved require linking.is_in_order(weeks)
   claim covers_once(result, weeks.size)
   claim every pool in result { is_unbroken(weeks, pool) }
@@ -28,15 +34,16 @@ pub fn pool_weeks(weeks: [Week], min_rate: Percent) -> List<Pool> {
     invariant every done in pools { is_finished(weeks, done, min_rate) }
 
     var pool = Pool { start: next, end: next + 1 }
-    while is_thin(weeks[pool.start..pool.end], min_rate) {
+    while is_named(weeks[pool.start], named) or is_thin(weeks[pool.start..pool.end], min_rate) {
       invariant covers_once(pools, pool.start) and pool.start < pool.end <= weeks.size
       invariant is_unbroken(weeks, pool) and has_cause(weeks, pool, min_rate)
       invariant every done in pools { is_finished(weeks, done, min_rate) }
       invariant needs_last_week(weeks, pool, min_rate)
       invariant every done in pools { needs_last_week(weeks, done, min_rate) }
 
-      can_look_back = pool.start > 0 and can_pool(weeks[pool.start - 1], weeks[pool.start])
-      can_look_ahead = pool.end < weeks.size and can_pool(weeks[pool.end - 1], weeks[pool.end])
+      can_look_back = pool.start > 0 and can_pool(weeks[pool.start - 1], weeks[pool.start], named)
+      can_look_ahead =
+        pool.end < weeks.size and can_pool(weeks[pool.end - 1], weeks[pool.end], named)
       if can_look_back
           and (not can_look_ahead or prefers_earlier(weeks, pools[pools.size - 1], pool)) {
         pool.start = pools.remove(pools.size - 1).start
@@ -80,9 +87,21 @@ fn sampling_rate(weeks: [Week]) -> Fraction {
   Fraction.of(total_sampled(weeks), total_caught(weeks))
 }
 
-// A week that nobody sampled stays alone, so that its catch isn't credited to a neighbor's tags.
-fn can_pool(first: Week, second: Week) -> Bool {
-  first.sampled > 0 and second.sampled > 0 and second.stratum.follows(first.stratum)
+fn can_pool(first: Week, second: Week, named: WeekRange?) -> Bool {
+  can_share(first, named)
+    and can_share(second, named)
+    and second.stratum.follows(first.stratum)
+    and is_named(first, named) == is_named(second, named)
+}
+
+// A week that nobody sampled stays alone, so that its catch isn't credited to a neighbor's tags. A
+// closed week has no catch to credit, and is pooled if it was named.
+fn can_share(week: Week, named: WeekRange?) -> Bool {
+  week.sampled > 0 or (week.caught == 0 and is_named(week, named))
+}
+
+fn is_named(week: Week, named: WeekRange?) -> Bool {
+  named is some(range) and range.first <= week.stratum.week <= range.last
 }
 
 // Whether each of the first `count` weeks is in exactly one of the pools.

@@ -2,18 +2,18 @@ import ./linking
 import ./samples { records_of }
 
 // Returns the week numbers of each pool.
-fn pools_of(catches: [Str], min_rate: Percent = 20) -> Text {
+fn pools_of(catches: [Str], min_rate: Percent = 20, named: WeekRange? = none) -> Text {
   weeks = linking.link(records_of(catches: catches)).weeks
-  pool_weeks(weeks, min_rate)
+  pool_weeks(weeks, min_rate, named)
     .map(pool => weeks[pool.start..pool.end].map(week => "{week.stratum.week}").join("+"))
     .join(" ")
 }
 
 // Pools weeks 1, 2, 3 and so on, each of which has a catch of 100.
-fn pools_with_samples(samples: [Int], min_rate: Percent = 20) -> Text {
+fn pools_with_samples(samples: [Int], min_rate: Percent = 20, named: WeekRange? = none) -> Text {
   var rows = List<Text>()
   for at, sampled in samples { rows.push("7,coho,2026,{at + 1},100,{sampled}") }
-  pools_of(rows.map(row => row[..]), min_rate)
+  pools_of(rows.map(row => row[..]), min_rate, named)
 }
 
 test "a week at the minimum rate isn't thin" {
@@ -59,4 +59,45 @@ test "the largest counts don't overflow" {
     "7,coho,2026,2,{most},1",
     "7,coho,2026,3,{most},{most}",
   ]) == "1+2 3"
+}
+
+const two_to_four = WeekRange { first: 2, last: 4 }
+
+test "the named weeks form one pool, whatever their rates" {
+  min_rate = each(0, 20)
+  expect pools_with_samples([50, 50, 100, 50, 50], min_rate, two_to_four) == "1 2+3+4 5"
+  expect pools_with_samples([50, 1, 100, 50, 50], min_rate, two_to_four) == "1 2+3+4 5"
+  expect pools_with_samples([], min_rate, two_to_four) == ""
+}
+
+test "no pool crosses either end of the range, however thin it is" {
+  expect pools_with_samples([90, 1, 1, 1, 90], named: two_to_four) == "1 2+3+4 5"
+  expect pools_with_samples([1, 90, 90, 90, 1], named: two_to_four) == "1 2+3+4 5"
+  expect pools_with_samples([1, 90, 90, 90, 1, 40, 40], named: two_to_four) == "1 2+3+4 5+6 7"
+}
+
+test "catches that begin or end inside the range pool the weeks that they have" {
+  expect pools_of(
+    ["7,coho,2026,1,9,9", "7,coho,2026,2,9,9", "8,coho,2026,3,9,9", "8,coho,2026,4,9,9"],
+    named: two_to_four,
+  ) == "1 2 3+4"
+}
+
+test "a named pool doesn't cross a gap, an area, a species or a year" {
+  other = each("7,coho,2026,4,9,9", "8,coho,2026,3,9,9", "7,pink,2026,3,9,9", "7,coho,2027,3,9,9")
+  expect not pools_of(["7,coho,2026,2,9,9", other], named: two_to_four).contains("+")
+}
+
+test "a closed week is pooled inside the range, and not outside it" {
+  open = each(0..=5)
+  rows =
+    [1, 2, 3, 4, 5].map(week => "7,coho,2026,{week},{if week == open { "9,1" } else { "0,0" }}")
+  expect pools_of(rows.map(row => row[..]), named: two_to_four) == "1 2+3+4 5"
+}
+
+test "a named week that nobody sampled stays alone, and splits the range" {
+  all = WeekRange { first: 1, last: 54 }
+  expect pools_with_samples([50, 50, 0, 50, 50], named: all) == "1+2 3 4+5"
+  expect pools_with_samples([0, 50, 50, 0, 0], named: all) == "1 2+3 4 5"
+  expect pools_of(["7,coho,2026,1,0,0", "7,coho,2026,2,9,0"], named: all) == "1 2"
 }
