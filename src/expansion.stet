@@ -3,7 +3,7 @@ part proofs/expansion, proofs/shares
 
 import ./fraction { Fraction, Ratio }
 import ./linking { Week }
-import ./pooling { Percent, Pool }
+import ./pooling { Percent, Pool, WeekRange }
 import ./records { Count, Release, Stratum, WeekNumber, Year }
 
 // What a pool's weeks come to together.
@@ -59,7 +59,7 @@ pub fn WeekResult.estimates(self) -> [Estimate] {
   }
 }
 
-pub fn expand(weeks: [Week], min_rate: Percent) -> List<WeekResult> {
+pub fn expand(weeks: [Week], min_rate: Percent, named: WeekRange?) -> List<WeekResult> {
   proved require linking.is_in_order(weeks) and linking.has_one_release_per_code(weeks)
 
   // Every week has its result, and catch that nobody sampled is unknown.
@@ -70,7 +70,7 @@ pub fn expand(weeks: [Week], min_rate: Percent) -> List<WeekResult> {
   claim every found in result { adds_up(found.outcome, found.caught) }
 
   // Each week is expanded from its own pool's sample.
-  claim every pool in pooling.pool_weeks(weeks, min_rate, none) {
+  claim every pool in pooling.pool_weeks(weeks, min_rate, named) {
     is_expanded(result, weeks, pool, min_rate)
   }
 
@@ -83,14 +83,14 @@ pub fn expand(weeks: [Week], min_rate: Percent) -> List<WeekResult> {
   claim every at, week in weeks { covers_tags(result[at].estimates(), week) }
 
   // Sharing a pool's fish among its weeks neither makes nor loses any.
-  claim every pool in pooling.pool_weeks(weeks, min_rate, none) {
+  claim every pool in pooling.pool_weeks(weeks, min_rate, named) {
     is_shared_out(result[pool.start..pool.end])
   }
 
   claim every found in result { has_rows_for_tags(found) }
 
   var results = List<WeekResult>()
-  pools = pooling.pool_weeks(weeks, min_rate, none)
+  pools = pooling.pool_weeks(weeks, min_rate, named)
   for done, pool in pools {
     invariant results.size == if done == 0 { 0 } else { pools[done - 1].end }
     invariant results.size <= weeks.size

@@ -12,13 +12,13 @@ const releases: [Str] = [
 ]
 
 // Each catch is "week,caught,sampled", and each tag "week,code". Returns a line for each week.
-fn expanded(catches: [Str], tags: [Str]) -> List<Text> {
+fn expanded(catches: [Str], tags: [Str], named: WeekRange? = none) -> List<Text> {
   var recoveries = List<Text>()
   for id, tag in tags { recoveries.push("{id},7,coho,2026,{tag}") }
   rows = catches.map(row => "7,coho,2026,{row}")
   season =
     linking.link(records_of(releases, rows.map(row => row[..]), recoveries.map(row => row[..])))
-  expand(season.weeks, 20).map(week => match week.outcome {
+  expand(season.weeks, 20, named).map(week => match week.outcome {
     :unknown(reason) => "{week.caught} {reason.name}"
     :estimated(estimates, unassigned) => {
       parts = estimates.map(found => {
@@ -67,6 +67,21 @@ test "an estimate isn't cut down to fit the catch" {
   expect expanded(["1,100,50"], ["1,E"]) == ["Alder3=2000 rest=-1900"]
 }
 
+const one_to_three = WeekRange { first: 1, last: 3 }
+
+test "a closed week gets no fish of its named pool" {
+  expect expanded(["1,0,0", "2,100,50", "3,0,0"], ["2,D"], one_to_three)
+    == ["Alder3=0 rest=0", "Alder3=2 rest=98", "Alder3=0 rest=0"]
+  expect expanded(["1,0,0", "2,100,50"], ["2,unreadable"], one_to_three)
+    == ["0 no_tag_read", "100 no_tag_read"]
+  expect expanded(["1,0,0", "2,0,0"], [], one_to_three) == ["rest=0", "rest=0"]
+}
+
+test "catch that nobody sampled is unknown, even in the named range" {
+  expect expanded(["1,10,10", "2,10,5", "3,500,0"], ["1,D"], one_to_three)
+    == ["Alder3=1 rest=9", "Alder3=1/3 rest=29/3", "500 not_sampled"]
+}
+
 type Amount = Int where it >= 0
 
 // Counts of any size that the files allow, with the earliest brood and the latest catch.
@@ -77,6 +92,7 @@ test "each week's estimate covers its tags in hand, and together they cover all"
   tagged: Amount,
   min_rate: Percent,
 ) {
+  named: WeekRange? = each(none, WeekRange { first: 53, last: 54 })
   season = linking.link(
     records_of(
       [
@@ -94,7 +110,7 @@ test "each week's estimate covers its tags in hand, and together they cover all"
     )
   )
 
-  results = expand(season.weeks, min_rate)
+  results = expand(season.weeks, min_rate, named)
   var fish = Fraction.of(0)
   for week in results {
     expect week.estimates().map(found => found.group.origin.age) == [8999]

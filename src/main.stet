@@ -67,7 +67,7 @@ fn main() -> u8 {
     last records.parse returned parsed and identical(given, parsed)
   }
 
-  claim before expansion.expand(given, _) {
+  claim before expansion.expand(given, _, _) {
     last linking.link returned linked and identical(given, linked.weeks)
   }
 
@@ -88,7 +88,7 @@ fn main() -> u8 {
   }
 
   // The weeks are pooled by the rate that was asked for.
-  claim before expansion.expand(_, min_rate) {
+  claim before expansion.expand(_, min_rate, _) {
     last cli.read<Options> returned asked and min_rate == asked.min_rate
   }
 
@@ -114,7 +114,7 @@ fn main() -> u8 {
     )
   }
 
-  weeks = expansion.expand(season.weeks, options.min_rate)
+  weeks = expansion.expand(season.weeks, options.min_rate, none)
   style: report.Style = if options.exact { :fractions } else { :decimals }
   output = if options.season {
     areas: summary.Areas = if options.totals { :together } else { :apart }

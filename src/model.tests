@@ -4,6 +4,7 @@ import big { Integer }
 import csv
 import ./expansion
 import ./linking
+import ./pooling { WeekRange }
 import ./records
 import ./report { Style }
 import ./samples { catches_file, recoveries_file, releases_file }
@@ -33,6 +34,16 @@ type Tags = List<Code?> where it.size <= 4
 data Plan { step: Step, tags: Tags, other_sampled: Few, unsampled_tens: Few }
 type Plans = List<Plan> where it.size <= 9
 type MinRate = Int where 0 <= it <= 100
+
+// The range of --pool, among the weeks that plans give or just beside them.
+data Span { start: Few, more_weeks: Few }
+
+fn Span.range(self) -> WeekRange {
+  WeekRange { first: 6 + @start, last: 7 + @start + @more_weeks }
+}
+
+// What the command line asks for.
+data Asked { min_rate: MinRate, named: WeekRange? = none }
 
 data Week { area: Int, species: Int, year: Int, number: Int, caught: Int, sampled: Int, tags: Tags }
 
@@ -86,11 +97,16 @@ fn files_of(weeks: [Week]) -> List<Text> {
 fn caught_in(pool: [Week]) -> Int { pool.sum(week => week.caught) }
 fn sampled_in(pool: [Week]) -> Int { pool.sum(week => week.sampled) }
 
+fn Week.is_just_before(self, other: Week) -> Bool {
+  (@area, @species, @year, @number + 1) == (other.area, other.species, other.year, other.number)
+}
+
+fn Week.is_unsampled(self) -> Bool { @sampled == 0 and @caught > 0 }
+
 fn are_adjacent(earlier: [Week], later: [Week]) -> Bool {
   a = earlier[earlier.size - 1]
   b = later[0]
-  (a.area, a.species, a.year, a.number + 1) == (b.area, b.species, b.year, b.number)
-    and min(a.sampled, b.sampled) > 0
+  a.is_just_before(b) and min(a.sampled, b.sampled) > 0
 }
 
 // Finds the earliest thin pool that has a neighbor. Returns the position of the first of the two.
@@ -117,7 +133,7 @@ fn next_join(pools: [List<Week>], min_rate: Int) -> Int? {
   none
 }
 
-fn model_pools(weeks: [Week], min_rate: Int) -> List<List<Week>> {
+fn pools_by_rate(weeks: [Week], min_rate: Int) -> List<List<Week>> {
   var pools = weeks.map(week => List.filled(1, week))
   while next_join(pools, min_rate) is some(at) {
     later = pools.remove(at + 1)
@@ -125,6 +141,24 @@ fn model_pools(weeks: [Week], min_rate: Int) -> List<List<Week>> {
   }
 
   pools
+}
+
+// The weeks outside the range are pooled as if there were no others.
+fn model_pools(weeks: [Week], asked: Asked) -> List<List<Week>> {
+  range = asked.named else return pools_by_rate(weeks, asked.min_rate)
+  inside = weeks.filter(week => week.number >= range.first and week.number <= range.last)
+  var pools = pools_by_rate(weeks.filter(week => not inside.has(week)), asked.min_rate)
+  for at, week in inside {
+    if at > 0
+        and inside[at - 1].is_just_before(week)
+        and not inside[at - 1..at + 1].any(one => one.is_unsampled()) {
+      pools[pools.size - 1].push(week)
+    } else {
+      pools.push([week])
+    }
+  }
+
+  pools.sorted_by(pool => weeks.find(pool[0]) else panic("one of the weeks"))
 }
 
 data Ratio { top: Int, bottom: Int }
@@ -224,7 +258,7 @@ fn factors(week: Week, pool: [Week], source: Str, style: Style) -> Text {
 
 // Returns the notes that apply to any of the rows.
 fn notes(rows: [Row], min_rate: Int) -> Text {
-  sampled = rows.filter(row => row.week.sampled > 0)
+  sampled = rows.filter(row => not row.week.is_unsampled())
   var names = List<Text>()
   if rows.any(row => row.week.sampled == 0 and row.week.caught > 0) { names.push("not_sampled") }
   if sampled.any(row => row.source == "unknown,,") { names.push("no_tag_read") }
@@ -236,16 +270,15 @@ fn notes(rows: [Row], min_rate: Int) -> Text {
   names.join(" ")
 }
 
-fn model_season(weeks: [Week], min_rate: Int, style: Style) -> List<Row> {
-  model_pools(weeks, min_rate)
-    .flat_map(pool => pool.flat_map(week => model_rows(week, pool, style)))
+fn model_season(weeks: [Week], asked: Asked, style: Style) -> List<Row> {
+  model_pools(weeks, asked).flat_map(pool => pool.flat_map(week => model_rows(week, pool, style)))
 }
 
-fn model_by_area(weeks: [Week], min_rate: Int, style: Style) -> List<Text> {
-  rows = model_season(weeks, min_rate, style)
+fn model_by_area(weeks: [Week], asked: Asked, style: Style) -> List<Text> {
+  rows = model_season(weeks, asked, style)
   rows.map(row => {
     Row { week, pool, source, fish, .. } = row
-    week_notes = notes(rows.filter(other => other.week == week), min_rate)
+    week_notes = notes(rows.filter(other => other.week == week), asked.min_rate)
     "{week.key()},{source},{fish.shown(style, 2)},{week_notes},{week.caught},{week.sampled},"
       + "{pool[0].number},{pool[pool.size - 1].number},{caught_in(pool)},{sampled_in(pool)},"
       + "{found_in(pool)},{codes_in(pool).size},{row.factors}"
@@ -254,8 +287,8 @@ fn model_by_area(weeks: [Week], min_rate: Int, style: Style) -> List<Text> {
 
 fn Row.time(self) -> (Int, Int, Int) { (@week.species, @week.year, @week.number) }
 
-fn model_totals(weeks: [Week], min_rate: Int, style: Style) -> List<Text> {
-  rows = model_season(weeks, min_rate, style)
+fn model_totals(weeks: [Week], asked: Asked, style: Style) -> List<Text> {
+  rows = model_season(weeks, asked, style)
   keys = Set.of(rows.map(row => (row.time(), row.source))).keys()
   keys.sorted_by(((time, source)) => (time, source_order(source))).map(((time, source)) => {
     areas = rows.filter(row => row.time() == time)
@@ -264,7 +297,7 @@ fn model_totals(weeks: [Week], min_rate: Int, style: Style) -> List<Text> {
       if row.source == source { fish = fish.plus(row.fish.top, row.fish.bottom) }
     }
 
-    "{time.0},{time.1},{time.2},{source},{fish.shown(style, 2)},{notes(areas, min_rate)}"
+    "{time.0},{time.1},{time.2},{source},{fish.shown(style, 2)},{notes(areas, asked.min_rate)}"
   })
 }
 
@@ -336,13 +369,13 @@ fn takes_in(source: Str, weekly: Str) -> Bool {
   weekly == source or (source.strip_prefix("all_ages") is some(rest) and weekly.contains(rest))
 }
 
-fn model_summary(weeks: [Week], min_rate: Int, areas: Areas, style: Style) -> List<Text> {
-  rows = model_season(weeks, min_rate, style)
+fn model_summary(weeks: [Week], asked: Asked, areas: Areas, style: Style) -> List<Text> {
+  rows = model_season(weeks, asked, style)
   var lines = List<Text>()
   for block in Set.of(weeks.map(week => week.block(areas))).keys().sorted() {
     own_weeks = weeks.filter(week => week.block(areas) == block)
     own_rows = rows.filter(row => row.week.block(areas) == block)
-    own_pools = model_pools(weeks, min_rate).filter(pool => pool[0].block(areas) == block)
+    own_pools = model_pools(weeks, asked).filter(pool => pool[0].block(areas) == block)
     unknown = own_rows.filter(row => row.source == "unknown,,").sum(row => row.week.caught)
     known = caught_in(own_weeks) - unknown
     for source in summary_sources() {
@@ -360,7 +393,7 @@ fn model_summary(weeks: [Week], min_rate: Int, areas: Areas, style: Style) -> Li
       percent = if known == 0 { "" } else { share.shown(style) }
       tags = if source == "unassigned,," { "" } else { "{weights.size}" }
       var measures = "{percent},{tags},{variance.shown(style)},{variance.root()}"
-      var names = notes(rows.filter(row => summed.any(one => one.week == row.week)), min_rate)
+      var names = notes(rows.filter(row => summed.any(one => one.week == row.week)), asked.min_rate)
       if source == "unknown,," {
         measures = ",,,"
       } else if weights.size < 10 {
@@ -377,32 +410,42 @@ fn model_summary(weeks: [Week], min_rate: Int, areas: Areas, style: Style) -> Li
   lines
 }
 
-fn results_of(files: [Text], min_rate: MinRate) -> List<expansion.WeekResult> {
-  expansion.expand(linking.link(records.parse(files[0], files[1], files[2])).weeks, min_rate)
+fn results_of(files: [Text], asked: Asked) -> List<expansion.WeekResult> {
+  season = linking.link(records.parse(files[0], files[1], files[2]))
+  expansion.expand(season.weeks, asked.min_rate, asked.named)
 }
 
-fn exact_report(files: [Text], min_rate: MinRate) -> Text {
-  report.by_area(results_of(files, min_rate), :fractions)
+fn exact_report(files: [Text], asked: Asked) -> Text {
+  report.by_area(results_of(files, asked), :fractions)
 }
 
 // Returns the rows below the header, without any quotes.
 fn body_of(text: Str) -> List<Text> { csv.rows(text, ',')[1..].map(row => row.join(",")) }
 
-fn expect_same_as_model(plans: Plans, min_rate: MinRate) {
+fn expect_same_as_model(plans: Plans, min_rate: MinRate, named: WeekRange? = none) {
+  asked = Asked { min_rate, named }
   weeks = weeks_of(plans)
-  results = results_of(files_of(weeks), min_rate)
+  results = results_of(files_of(weeks), asked)
   for style in Style.all {
-    expect body_of(report.by_area(results, style)) == model_by_area(weeks, min_rate, style)
-    expect body_of(report.totals(results, style)) == model_totals(weeks, min_rate, style)
+    expect body_of(report.by_area(results, style)) == model_by_area(weeks, asked, style)
+    expect body_of(report.totals(results, style)) == model_totals(weeks, asked, style)
     for areas in Areas.all {
       expect body_of(report.season(summary.summarize(results, areas), areas, style))
-        == model_summary(weeks, min_rate, areas, style)
+        == model_summary(weeks, asked, areas, style)
     }
   }
 }
 
 test "every cell of every report matches a simple model" (plans: Plans, min_rate: MinRate) {
   expect_same_as_model(plans, min_rate)
+}
+
+test "every cell matches the model with a named range too" (
+  plans: Plans,
+  min_rate: MinRate,
+  span: Span,
+) {
+  expect_same_as_model(plans, min_rate, span.range())
 }
 
 test "age 10 comes after age 9" {
@@ -425,18 +468,25 @@ test "nine tags are few and ten aren't, for an age, for all ages and for a block
 }
 
 // Generated seasons seldom put two given kinds of week together.
+const kinds: List<Plan> = [
+  Plan { step: :next, tags: [], other_sampled: 0, unsampled_tens: 0 },  // no catch
+  Plan { step: :next, tags: [], other_sampled: 0, unsampled_tens: 3 },  // not sampled
+  Plan { step: :next, tags: [], other_sampled: 9, unsampled_tens: 1 },  // no tags
+  Plan { step: :next, tags: [none], other_sampled: 4, unsampled_tens: 2 },  // none read, at 20%
+  Plan { step: :next, tags: [Code.b, Code.a], other_sampled: 5, unsampled_tens: 3 },  // thin
+  Plan { step: :next, tags: [Code.d, none], other_sampled: 0, unsampled_tens: 0 },  // over catch
+  Plan { step: :next, tags: [Code.d, Code.c, Code.d], other_sampled: 12, unsampled_tens: 1 },
+]
+
 test "each two kinds of week match the model, as neighbors and in one total" {
-  kinds = [
-    Plan { step: :next, tags: [], other_sampled: 0, unsampled_tens: 0 },  // no catch
-    Plan { step: :next, tags: [], other_sampled: 0, unsampled_tens: 3 },  // not sampled
-    Plan { step: :next, tags: [], other_sampled: 9, unsampled_tens: 1 },  // no tags
-    Plan { step: :next, tags: [none], other_sampled: 4, unsampled_tens: 2 },  // none read, at 20%
-    Plan { step: :next, tags: [Code.b, Code.a], other_sampled: 5, unsampled_tens: 3 },  // thin
-    Plan { step: :next, tags: [Code.d, none], other_sampled: 0, unsampled_tens: 0 },  // over catch
-    Plan { step: :next, tags: [Code.d, Code.c, Code.d], other_sampled: 12, unsampled_tens: 1 },
-  ]
   second = Plan { ..each(kinds), step: each(Step.next, Step.start_over) }
   expect_same_as_model([each(kinds), second], 20)
+}
+
+// These are weeks 9, 10 and 11.
+test "each three kinds of week match the model, in a range and at either end of it" {
+  (first, last) = each((9, 11), (9, 10), (10, 11))
+  expect_same_as_model([each(kinds), each(kinds), each(kinds)], 20, WeekRange { first, last })
 }
 
 fn cell_of(reader: csv.Reader, column: Str) -> Ratio {
@@ -444,9 +494,9 @@ fn cell_of(reader: csv.Reader, column: Str) -> Ratio {
   ratio(top.to_int() else panic("a number"), (bottom else "1").to_int() else panic("a number"))
 }
 
-test "a reader of the report can check its sums" (plans: Plans, min_rate: MinRate) {
+test "a reader of the report can check its sums" (plans: Plans, min_rate: MinRate, span: Span) {
   weeks = weeks_of(plans)
-  text = exact_report(files_of(weeks), min_rate)
+  text = exact_report(files_of(weeks), Asked { min_rate, named: each(none, span.range()) })
   var reader = csv.named_reader(text, ','), tags_seen = 0, fish_in_week = ratio(0, 1)
   while reader.next() {
     fish = cell_of(reader, "fish")
@@ -479,7 +529,7 @@ test "a damaged file is either refused or expanded" (which: u8, position: u16, n
   at = Int(position) % damaged.size
   if new_byte is some(byte) { damaged[at] = byte } else { damaged.truncate(at) }
   files[which % 3] = damaged.utf8_lossy()
-  _ = exact_report(files, 20) catch refusal {
+  _ = exact_report(files, Asked { min_rate: 20 }) catch refusal {
     expect not refusal.problems.is_empty()
     return
   }
