@@ -18,6 +18,7 @@ data Options {
   catches: cli.File,  // columns: area, species, year, week, caught, sampled
   recoveries: cli.File,  // columns: recovery_id, area, species, year, week, tag_code
   min_rate: pooling.Percent = 20,  // pool a week if less than this much of its catch was sampled
+  pool: pooling.WeekRange?,  // pool these weeks whatever their sampling rates, as in 31-33
   season: Bool,  // sum up the season, with standard errors, in place of the weekly report
   totals: Bool,  // add up the areas, and leave out the factors
   exact: Bool,  // print fractions in place of rounded decimals
@@ -27,7 +28,8 @@ Options is cli.Cli {
   releases as "RELEASES",
   catches as "CATCHES",
   recoveries as "RECOVERIES",
-  min_rate as "--min-rate PERCENT"
+  min_rate as "--min-rate PERCENT",
+  pool as "--pool FIRST-LAST"
 }
 
 fn Options.file(self, kind: sheet.Kind) -> cli.File {
@@ -36,6 +38,25 @@ fn Options.file(self, kind: sheet.Kind) -> cli.File {
     :catches => @catches
     :recoveries => @recoveries
   }
+}
+
+// cli lets a second --pool replace the first, and blames `--pool 31 33` on the number of files. So
+// this looks at the arguments themselves.
+fn pool_error() -> cli.Error? {
+  args = Env.args().map(arg => "{arg}")
+  var values = List<Text>()
+  for at, arg in args {
+    if arg == "--" { break }
+    if arg == "--pool" { values.push(args.get(at + 1) else "") }
+    if arg.strip_prefix("--pool=") is some(value) { values.push(value) }
+  }
+
+  if values.size > 1 {
+    return cli.invalid("expand-tags", "--pool can only be given once")
+  }
+
+  if values.all(value => pooling.WeekRange.read(value) is not none) { return none }
+  cli.invalid("expand-tags", "--pool takes two weeks from 1 to 54, the earlier first, as in 31-33")
 }
 
 fn read_season(options: Options) -> linking.Season {
@@ -87,12 +108,14 @@ fn main() -> u8 {
     last summary.summarize returned blocks and identical(given, blocks)
   }
 
-  // The weeks are pooled by the rate that was asked for.
-  claim before expansion.expand(_, min_rate, _) {
-    last cli.read<Options> returned asked and min_rate == asked.min_rate
+  // The weeks are pooled by the rate and the range that were asked for.
+  claim before expansion.expand(_, min_rate, named) {
+    last cli.read<Options> returned asked and min_rate == asked.min_rate and named == asked.pool
   }
 
-  options = cli.read<Options>("expand-tags") catch e { return cli.report(e) }
+  options = cli.read<Options>("expand-tags") catch e { return cli.report(pool_error() else e) }
+  if pool_error() is some(e) { return cli.report(e) }
+
   season = read_season(options) catch e {
     match e {
       io.Error(error) => return io.report(2, "expand-tags: {error}")
@@ -114,7 +137,7 @@ fn main() -> u8 {
     )
   }
 
-  weeks = expansion.expand(season.weeks, options.min_rate, none)
+  weeks = expansion.expand(season.weeks, options.min_rate, options.pool)
   style: report.Style = if options.exact { :fractions } else { :decimals }
   output = if options.season {
     areas: summary.Areas = if options.totals { :together } else { :apart }
