@@ -76,7 +76,12 @@ pub fn expand(weeks: [Week], min_rate: Percent, named: WeekRange?) -> List<WeekR
 
   // No hatchery is credited with catch that nobody sampled.
   claim every at, week in weeks {
-    if week.sampled == 0 { result[at].estimates().is_empty() }
+    if week.sampled == 0 and not is_closed_in(week, named) { result[at].estimates().is_empty() }
+  }
+
+  // A closed week gets no share of its pool's fish.
+  claim every found in result {
+    if found.caught == 0 { has_no_fish(found.estimates()) }
   }
 
   // No hatchery and age gets fewer fish in a week than the tags that were read from it there.
@@ -96,7 +101,9 @@ pub fn expand(weeks: [Week], min_rate: Percent, named: WeekRange?) -> List<WeekR
     invariant results.size <= weeks.size
       and every at, found in results { is_result_for(found, weeks[at]) }
     invariant every at, found in results {
-      if weeks[at].sampled == 0 { found.estimates().is_empty() }
+      if weeks[at].sampled == 0 and not is_closed_in(weeks[at], named) {
+        found.estimates().is_empty()
+      }
     }
 
     invariant every at, found in results { covers_tags(found.estimates(), weeks[at]) }
@@ -108,11 +115,19 @@ pub fn expand(weeks: [Week], min_rate: Percent, named: WeekRange?) -> List<WeekR
       is_shared_out(results[pool_done.start..pool_done.end])
     }
 
-    proof pool_has_one_year(weeks, pool)
+    proof pool_has_one_year(weeks, pool, named)
     results.append(expand_pool(weeks[pool.start..pool.end], min_rate))
   }
 
   results
+}
+
+pub spec fn is_closed_in(week: Week, named: WeekRange?) -> Bool {
+  week.caught == 0 and pooling.is_inside(week, named)
+}
+
+pub spec fn has_no_fish(estimates: [Estimate]) -> Bool {
+  every found in estimates { found.week_share.top() == 0 and found.fish.top() == 0 }
 }
 
 pub spec fn is_result_for(found: WeekResult, week: Week) -> Bool {
@@ -127,13 +142,21 @@ fn expand_pool(weeks: [Week], min_rate: Percent) -> List<WeekResult> {
   require not weeks.is_empty()
   proved require every week in weeks { week.stratum.year == weeks[0].stratum.year }
   proved require linking.has_one_release_per_code(weeks)
-  proved require weeks.size == 1 or every week in weeks { week.sampled > 0 }
+  proved require weeks.size == 1 or every week in weeks { week.sampled > 0 or week.caught == 0 }
   claim result.size == weeks.size
   claim every at, week in weeks { is_result_for(result[at], week) }
   claim every at, week in weeks { is_expansion_of(result[at], week, weeks, min_rate) }
   claim every found in result { adds_up(found.outcome, found.caught) }
   claim every at, week in weeks {
-    if week.sampled == 0 { result[at].estimates().is_empty() }
+    if week.sampled == 0 and (week.caught > 0 or weeks.size == 1) {
+      result[at].estimates().is_empty()
+    }
+  }
+
+  claim every at, found in result {
+    if found.caught == 0 { has_no_fish(found.estimates()) }
+  } by {
+    closed_week_has_no_fish(found, weeks, at, min_rate)
   }
 
   claim every at, week in weeks { covers_tags(result[at].estimates(), week) } by {

@@ -45,8 +45,8 @@ proof fn count_read_tags(tags: [linking.Tag], is_wanted: fn(Frozen<Release>) -> 
     == tags.count(tag => tag.release is some(release) and is_wanted(release))
 }
 
-proof fn pool_has_one_year(weeks: [Week], pool: Pool) {
-  require pool.start < pool.end <= weeks.size, pooling.is_unbroken(weeks, pool)
+proof fn pool_has_one_year(weeks: [Week], pool: Pool, named: WeekRange?) {
+  require pool.start < pool.end <= weeks.size, pooling.is_unbroken(weeks, pool, named)
   claim every at in pool.start..pool.end {
     weeks[at].stratum.year == weeks[pool.start].stratum.year
   }

@@ -124,6 +124,32 @@ proof fn tags_have_rows(found: WeekResult, pool: [Week], at: Int, min_rate: Int)
   }
 }
 
+proof fn closed_week_has_no_fish(found: WeekResult, pool: [Week], at: Int, min_rate: Int) {
+  require 0 <= at < pool.size, is_expansion_of(found, pool[at], pool, min_rate)
+  require pool[at].caught == 0
+  claim has_no_fish(found.estimates())
+
+  prove every one in found.estimates() { one.week_share.top() == 0 and one.fish.top() == 0 } by {
+    counts_are_nested(pool, one.group.origin)
+    prove one.week_tags == 0
+    prove found.sample.caught > 0 and one.group.tags > 0
+    estimate_is_zero(one, pool[at], found.sample)
+  }
+}
+
+proof fn estimate_is_zero(found: Estimate, week: Week, sample: Sample) {
+  require is_scaled(found, sample, week), found.week_tags == 0, week.caught == 0
+  require sample.caught > 0, found.group.tags > 0
+  claim found.week_share.top() == 0 and found.fish.top() == 0
+
+  prove found.week_share.equals(0, sample.caught * found.group.tags)
+  prove found.week_share.top() == 0
+
+  factors = [found.sample_factor, found.read_factor, found.group.release_factor, found.week_share]
+  prove fraction.tops(factors) == 0 by { unfold fraction.tops(factors) 5 }
+  prove fraction.bottoms(factors) > 0 by { unfold fraction.bottoms(factors) 5 }
+}
+
 // In a product, a factor can be replaced by any ratio that it equals.
 proof fn swap_factor(
   product: Fraction,
@@ -160,7 +186,7 @@ proof fn shares_add_up(
   require results.size == pool.size,
     is_sample_of(sample, pool, min_rate),
     are_groups_of(groups, pool)
-  require pool.size == 1 or every week in pool { week.sampled > 0 }
+  require pool.size == 1 or every week in pool { week.sampled > 0 or week.caught == 0 }
   require every at, week in pool { has_groups(results[at], week, groups, sample) }
   claim is_shared_out(results)
 
@@ -205,7 +231,10 @@ proof fn week_is_weighted(
   require has_groups(found, week, groups, sample),
     groups.has(group),
     groups.all_distinct(one => one.origin)
-  require week.sampled > 0, sample.tags_read > 0, sample.caught > 0, group.tags > 0
+  require week.sampled > 0 or week.caught == 0,
+    sample.tags_read > 0,
+    sample.caught > 0,
+    group.tags > 0
   claim is_weighted(
     fish_from(found.estimates(), group.origin),
     weight(week, group.value, sample),
