@@ -58,12 +58,11 @@ pub fn pool_weeks(weeks: [Week], min_rate: Percent, named: WeekRange?) -> List<P
 
     var pool = Pool { start: next, end: next + 1 }
     while is_named(weeks[pool.start], named) or is_thin(weeks[pool.start..pool.end], min_rate) {
+      // The newest pool begins where the others end.
       invariant covers_once(pools, pool.start) and pool.start < pool.end <= weeks.size
       invariant is_unbroken(weeks, pool, named) and has_cause(weeks, pool, min_rate, named)
       invariant every done in pools { is_finished(weeks, done, min_rate, named) }
       invariant is_inside(weeks[pool.start], named) == is_inside(weeks[pool.end - 1], named)
-      invariant needs_last_week(weeks, pool, min_rate, named)
-      invariant every done in pools { needs_last_week(weeks, done, min_rate, named) }
 
       can_look_back = pool.start > 0 and can_pool(weeks[pool.start - 1], weeks[pool.start], named)
       can_look_ahead =

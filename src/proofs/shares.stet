@@ -131,8 +131,6 @@ proof fn closed_week_has_no_fish(found: WeekResult, pool: [Week], at: Int, min_r
 
   prove every one in found.estimates() { one.week_share.top() == 0 and one.fish.top() == 0 } by {
     counts_are_nested(pool, one.group.origin)
-    prove one.week_tags == 0
-    prove found.sample.caught > 0 and one.group.tags > 0
     estimate_is_zero(one, pool[at], found.sample)
   }
 }
