@@ -30,6 +30,10 @@ awk 'BEGIN {
 # At this rate, each area's weeks are all one pool, which has tags from nearly every release.
 "$PROGRAM" releases catches recoveries --season --totals --min-rate 100 > season_pooled
 
+# So are they with the widest range.
+"$PROGRAM" releases catches recoveries --season --totals --min-rate 0 --pool 1-54 > season_named
+sed 's/thin *//' season_pooled | cmp - season_named
+
 # Each readable tag is in one row's week_tags.
 readable=$(tail -n +2 recoveries | grep -cv unreadable)
 counted=$(awk -F, 'NR > 1 { tags += $18 } END { print tags }' by_area)
@@ -44,7 +48,7 @@ grep -qx 'coho,2026,1,unknown,,,777.00,not_sampled.*' totals
 
 # In a summary too, each readable tag counts once, and the rows add up to the catch.
 cut -d, -f2- season > season_areas
-for summary in season_areas season_totals season_pooled; do
+for summary in season_areas season_totals season_pooled season_named; do
   awk -F, -v readable="$readable" '
     NR > 1 && $3 != "all_ages" { fish += $6; tags += $8 }
     $3 == "all_ages" { all_ages += $8 }
