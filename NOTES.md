@@ -32,7 +32,6 @@
     weeks its pool covers.
 12. A variance is never negative, and `std_error` is its true square root, correctly rounded.
 13. No pool has weeks both inside and outside the range of `--pool`.
-14. Without `--pool`, no week counts as inside a range, so only thin weeks cause pooling.
 
 ## Other rules
 
@@ -62,8 +61,8 @@
 - There is no longest pool, and since pools form in order, they aren't always the shortest possible.
 - If both neighbors give a thin pool the same rate, it joins the earlier.
 - A week that is missing from the catches, has a catch of 0 or wasn't sampled separates the weeks on
-  either side, except that a catch of 0 doesn't inside the range of `--pool`. A week with a catch of
-  0 is reported as 0 fish unassigned.
+  either side, unless it's a catch of 0 inside the range of `--pool`. A week with a catch of 0 is
+  reported as 0 fish unassigned.
 - A closed week in a named pool has the pool's notes `thin` and `no_tag_read`, and with the latter
   its 0 fish are unknown. It counts for `pool_first_week` and `pool_last_week`. A pool of only closed
   weeks isn't thin.
