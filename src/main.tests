@@ -503,6 +503,45 @@ test "the widest range pools the sampled weeks, and leaves unsampled catch unkno
   })
 }
 
+// Writes these catches, and one release with two tags in area 7's week 31.
+fn write_two_tags(catches: [Str]) {
+  write_file("r", releases_file(["A,Cedar Creek,coho,2023,100,300"]))
+  write_file("c", catches_file(catches))
+  write_file("t", recoveries_file(["H1,7,coho,2026,31,A", "H2,7,coho,2026,31,A"]))
+}
+
+test "a missing week that splits the range gets a warning, at the week after it" with scenarios {
+  with_tool(() => {
+    write_two_tags(["7,coho,2026,31,1000,300", "7,coho,2026,33,1000,900"])
+    expect run_command("r c t --pool 31-33 --season") == CommandResult {
+      ..summary_of(:apart, [
+        "7,coho,2026,hatchery,Cedar Creek,3,26.67,1.33,2,328.89,18.14,few_tags,2000,1200",
+        "7,coho,2026,all_ages,Cedar Creek,,26.67,1.33,2,328.89,18.14,few_tags,2000,1200",
+        "7,coho,2026,unassigned,,,1973.33,98.67,,328.89,18.14,few_tags,2000,1200",
+      ]),
+      stderr: "c:3: warning: --pool 31-33 is split for coho in area 7 in 2026: week 32 is missing\n",
+    }
+  })
+}
+
+test "a range that is split twice gets one warning, for the earlier week" with scenarios {
+  with_tool(() => {
+    write_two_tags([
+      "7,coho,2026,31,1000,300", "7,coho,2026,33,1000,900", "7,coho,2026,32,1,0",
+      "7,coho,2026,35,100,50",
+    ])
+    expect run_command("r c t --pool 30-35 --totals") == CommandResult {
+      stdout: "species,year,week,result,hatchery,age,fish,notes\n"
+        + "coho,2026,31,hatchery,Cedar Creek,3,26.67,\n"
+        + "coho,2026,31,unassigned,,,973.33,\n"
+        + "coho,2026,32,unknown,,,1.00,not_sampled\n"
+        + "coho,2026,33,unassigned,,,1000.00,\n"
+        + "coho,2026,35,unassigned,,,100.00,\n",
+      stderr: "c:4: warning: --pool 30-35 is split for coho in area 7 in 2026: week 32 was not sampled\n",
+    }
+  })
+}
+
 test "a range that holds no week of the catches changes nothing" with scenarios {
   with_tool(() => {
     options = each("", " --totals", " --season --exact")
