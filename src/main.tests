@@ -1,4 +1,5 @@
 // These tests run the real main on a simulated machine.
+import csv
 import server/scenarios { CommandResult, run_command, start_command, write_file }
 import ./samples { catches_file, recoveries_file, releases_file, spans_lines }
 
@@ -540,6 +541,94 @@ test "a range that is split twice gets one warning, for the earlier week" with s
       stderr: "c:4: warning: --pool 30-35 is split for coho in area 7 in 2026: week 32 was not sampled\n",
     }
   })
+}
+
+const reports: [Str] = ["", " --totals", " --season", " --season --totals --exact"]
+
+// What the catches say of a week, as its fish caught and sampled.
+table Fished | counts: Str? {
+  sampled    | "100,50"
+  thin       | "100,1"
+  closed     | "0,0"
+  unsampled  | "100,0"
+  missing    | none
+}
+
+// Each differs from the one before it in one way, and they're in the order of the report.
+const fisheries: [(Str, Str, Int)] = [
+  ("7", "chum", 2026),
+  ("7", "coho", 2026),
+  ("7", "coho", 2027),
+  ("8", "coho", 2027),
+]
+
+// One fishery's weeks 1 to 7.
+type Plan = [Fished; 7]
+
+fn expect_split_warnings(plans: [Plan], first: Int, last: Int, min_rate: Int) {
+  var rows = List<Text>()
+  for at, plan in plans {
+    (area, species, year) = fisheries[at]
+    for week in 1..=7 {
+      counts = plan[week - 1].counts else continue
+      rows.push("{area},{species},{year},{week},{counts}")
+    }
+  }
+
+  write_file("c", catches_file(rows.map(row => row[..])))
+  write_file("t", recoveries_file([]))
+  option = "--pool {first}-{last}"
+  command = "r c t --min-rate {min_rate} {option}"
+
+  // The weekly report shows which weeks ended up in which pool.
+  printed = csv.rows(run_command(command).stdout, ',')
+  column = printed[0].find("pool_first_week") else panic("the report has that column")
+  pool_of = Map.of(printed, row => (row[..4].join(","), row[column]))
+
+  var expected = ""
+  range = [1, 2, 3, 4, 5, 6, 7].filter(week => first <= week <= last)
+  for at, plan in plans {
+    (area, species, year) = fisheries[at]
+    key = "{area},{species},{year}"
+    entered = range.filter(week => plan[week - 1] is not :missing)
+    if Set.of(entered.map(week => pool_of["{key},{week}"])).size <= 1 { continue }
+
+    cause = range.filter(week => week >= entered[0] and plan[week - 1] is :missing | :unsampled)[0]
+    shown = entered.filter(week => week >= cause)[0]
+    row = rows.find_where(text => text.starts_with("{key},{shown},")) else panic("it was entered")
+    reason = if plan[cause - 1] is :missing { "is missing" } else { "was not sampled" }
+    expected.add("c:{row + 2}: warning: {option} is split for {species} in area {area} in {year}: ")
+    expected.add("week {cause} {reason}\n")
+  }
+
+  for report in reports {
+    found = run_command("{command}{report}")
+    expect (found.exit_code, found.stderr) == (0, expected)
+  }
+}
+
+type PlannedWeek = Int where 1 <= it <= 7
+data Ends { first: PlannedWeek, last: PlannedWeek } where first < last
+
+test "I'm warned just when a fishery's named weeks aren't all one pool" (
+  plans: [Plan; 4],
+  ends: Ends,
+  min_rate: pooling.Percent,
+) with scenarios {
+  with_tool(() => expect_split_warnings(plans, ends.first, ends.last, min_rate))
+}
+
+test "each three kinds of named week get the right warning, or none" with scenarios {
+  plan: Plan = [
+    :sampled,
+    :missing,
+    each(Fished.all),
+    each(Fished.all),
+    each(Fished.all),
+    :unsampled,
+    :thin,
+  ]
+  with_tool(() => expect_split_warnings([plan], 3, 5, 20))
 }
 
 test "a range that holds no week of the catches changes nothing" with scenarios {
