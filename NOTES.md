@@ -2,14 +2,7 @@
 
 ## Open questions about the spec
 
-1. **Should `--pool` take in a week that had catch but no sample?** The ticket pools the range's
-   weeks "whatever their sampling rates", but that would credit unsampled catch to a hatchery,
-   against rule 3. So such a week stays alone and unknown, and the range's weeks on each side of it
-   form a pool of their own, since they aren't adjacent (rule 2).
-2. **Should `--pool` reach across a week that is missing from the catches?** The ticket covers
-   closed weeks, and catches that begin or end inside the range, but not a gap in the middle. Rule 2
-   pools only adjacent weeks, so each side is a pool of its own. To join them, enter the missing
-   week with a catch of 0.
+None.
 
 ## Rules that must always hold
 
@@ -32,6 +25,8 @@
     weeks its pool covers.
 12. A variance is never negative, and `std_error` is its true square root, correctly rounded.
 13. No pool has weeks both inside and outside the range of `--pool`.
+14. I'm warned exactly when an area, species and year's weeks in the range of `--pool` aren't all
+    one pool.
 
 ## Other rules
 
@@ -68,6 +63,10 @@
   weeks isn't thin.
 - The numbers of `--pool` may have leading zeros, as in `05-09`, but no sign or space. Any other
   option may be given twice, and the last one counts.
+- A week that wasn't sampled splits the range even as its first or last week, unless it's the only
+  week there. The warning gives the range without leading zeros.
+- Warnings come before the report, in order of line: the releases', then the catches', then the
+  recoveries'. Records that are refused get none.
 - Rows are sorted by area (as text), species, year, week, hatchery and age.
 - In the weekly report with `--totals`, a row has the notes of every area for that species and week.
   A summary's row has only the notes of the rows by area that it sums, even those of 0 fish.

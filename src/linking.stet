@@ -9,7 +9,8 @@ import ./sheet { Mistake, Problem }
 pub data Tag { id: Text, release: Frozen<Release>? }
 
 // A week's catch of one species in one area, with the tags that were found in its sample.
-pub data Week { stratum: Stratum, caught: Count, sampled: Count, tags: List<Tag> }
+// `line` is that of its catch record.
+pub data Week { line: Int, stratum: Stratum, caught: Count, sampled: Count, tags: List<Tag> }
   where sampled <= caught, tags.size <= sampled
 
 // `repeats` are the recoveries that were left out because an earlier line says the same.
@@ -188,7 +189,7 @@ fn weeks_without_tags(catches: [Catch], edit problems: List<Problem>) -> Map<Str
       })
     }
 
-    weeks[stratum] = Week { stratum, caught, sampled, tags: [] }
+    weeks[stratum] = Week { line, stratum, caught, sampled, tags: [] }
   }
 
   weeks
@@ -323,7 +324,10 @@ pub spec fn has_tag_from(weeks: [Week], release: Release) -> Bool {
 }
 
 spec fn is_week_of(week: Week, record: Catch) -> Bool {
-  week.stratum == record.stratum and week.caught == record.caught and week.sampled == record.sampled
+  week.line == record.line
+    and week.stratum == record.stratum
+    and week.caught == record.caught
+    and week.sampled == record.sampled
 }
 
 // Whether `tag`, in the week of `stratum`, is what `recovery` says was found.

@@ -11,6 +11,7 @@ import ./records
 import ./report
 import ./sheet
 import ./summary
+import ./warnings
 
 // Estimates which hatcheries a fishery's salmon came from, and prints the estimates as CSV.
 data Options {
@@ -129,12 +130,8 @@ fn main() -> u8 {
     }
   }
 
-  for repeat in season.repeats {
-    log_at(
-      options.recoveries,
-      repeat.line,
-      "warning: recovery {repeat.id} is repeated, and counts once",
-    )
+  for warning in warnings.of_season(season, options.pool) {
+    log_at(options.file(warning.file), warning.line, "warning: {warning.message}")
   }
 
   weeks = expansion.expand(season.weeks, options.min_rate, options.pool)

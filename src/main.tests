@@ -500,7 +500,10 @@ test "--pool works with --min-rate 0, --season and --totals" with scenarios {
 
 test "the widest range pools the sampled weeks, and leaves unsampled catch unknown" with scenarios {
   with_tool(() => {
-    expect run_command("r c t --min-rate 0 --pool=01-54") == run_command("r c t")
+    expect run_command("r c t --min-rate 0 --pool=01-54") == CommandResult {
+      stdout: run_command("r c t").stdout,
+      stderr: "c:4: warning: --pool 1-54 is split for coho in area 7 in 2026: week 3 was not sampled\n",
+    }
   })
 }
 
@@ -677,8 +680,10 @@ test "--pool can't be given twice, though other options can" with scenarios {
         stderr: "expand-tags: --pool can only be given once (see --help)\n",
       }
 
-    expect run_command("r c t --min-rate 50 --pool 2-3 --min-rate 0")
-      == run_command("r c t --min-rate 0")
+    expect run_command("r c t --min-rate 50 --pool 2-3 --min-rate 0") == CommandResult {
+      stdout: run_command("r c t --min-rate 0").stdout,
+      stderr: "c:4: warning: --pool 2-3 is split for coho in area 7 in 2026: week 3 was not sampled\n",
+    }
   })
 }
 

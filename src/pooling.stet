@@ -2,7 +2,7 @@
 // beside them.
 import ./fraction { Fraction }
 import ./linking { Week }
-import ./records { WeekNumber }
+import ./records { Fishery, WeekNumber }
 
 pub type Percent = Int where 0 <= it <= 100
 
@@ -93,6 +93,39 @@ pub fn pool_weeks(weeks: [Week], min_rate: Percent, named: WeekRange?) -> List<P
   }
 
   pools
+}
+
+pub table Cause | words: Str {
+  missing       | "is missing"
+  not_sampled   | "was not sampled"
+}
+
+// A week that splits the range. A missing week has the line of the week after the gap.
+pub data Split { week: WeekNumber, cause: Cause, line: Int }
+
+// Returns the earliest split of each fishery whose weeks in the range aren't all one pool.
+pub fn splits(weeks: [Week], range: WeekRange) -> Map<Fishery, Split> {
+  var found = Map<Fishery, Split>()
+  for at in 1..weeks.size {
+    before = weeks[at - 1]
+    after = weeks[at]
+    if not is_named(before, range) or not is_named(after, range) { continue }
+    fishery = after.stratum.fishery()
+    if before.stratum.fishery() != fishery or found.has(fishery) { continue }
+    if not can_pool(before, after, range) { found[fishery] = split_between(before, after, range) }
+  }
+
+  found
+}
+
+fn split_between(before: Week, after: Week, range: WeekRange) -> Split {
+  if not can_share(before, range) {
+    Split { week: before.stratum.week, cause: :not_sampled, line: before.line }
+  } else if not after.stratum.follows(before.stratum) {
+    Split { week: before.stratum.week + 1, cause: :missing, line: after.line }
+  } else {
+    Split { week: after.stratum.week, cause: :not_sampled, line: after.line }
+  }
 }
 
 pub fn is_thin(weeks: [Week], min_rate: Percent) -> Bool {

@@ -21,6 +21,15 @@ pub fn Stratum.follows(self, other: Stratum) -> Bool {
     and @week == other.week + 1
 }
 
+// One species in one area in one year. No pool reaches beyond one of these.
+pub data Fishery { area: Text, species: Text, year: Year }
+
+pub Fishery is Shown {
+  fn text(self) -> Text { "{@species} in area {@area} in {@year}" }
+}
+
+pub fn Stratum.fishery(self) -> Fishery { Fishery { area: @area, species: @species, year: @year } }
+
 // A group of young fish, of which the tagged ones all carry one code.
 pub data Release {
   line: Int,
