@@ -284,8 +284,8 @@ test "a summary leaves out rows with nothing to sum, and keeps each row's notes"
       "H1,7B,coho,2026,2,unreadable", "H2,10,coho,2026,36,210101", "H3,10,coho,2026,38,050311",
     ]))
     expect run_command("r c t --season") == summary_of(:apart, [
-      "10,coho,2026,hatchery,Alder Bay,3,8.00,1.33,1,56.00,7.48,few_tags,600,100",
-      "10,coho,2026,all_ages,Alder Bay,,8.00,1.33,1,56.00,7.48,few_tags,600,100",
+      "10,coho,2026,hatchery,Alder Bay,3,8.00,1.33,1,56.00,7.48,thin few_tags,600,100",
+      "10,coho,2026,all_ages,Alder Bay,,8.00,1.33,1,56.00,7.48,thin few_tags,600,100",
       "10,coho,2026,hatchery,Cedar Creek,3,20.00,3.33,1,380.00,19.49,thin few_tags,600,100",
       "10,coho,2026,all_ages,Cedar Creek,,20.00,3.33,1,380.00,19.49,thin few_tags,600,100",
       "10,coho,2026,unassigned,,,572.00,95.33,,436.00,20.88,thin few_tags,600,100",
@@ -698,6 +698,66 @@ test "the help describes --pool" with scenarios {
   with_tool(() => {
     expect run_command("--help").stdout
       .contains("--pool FIRST-LAST   pool these weeks whatever their sampling rates, as in 31-33\n")
+  })
+}
+
+test "a thin week with no tags marks the hatchery whose percent it lowers" with scenarios {
+  with_tool(() => {
+    write_two_tags(["7,coho,2026,31,1000,250", "7,coho,2026,33,9000,1"])
+    expect run_command("r c t --season") == summary_of(:apart, [
+      "7,coho,2026,hatchery,Cedar Creek,3,32.00,0.32,2,480.00,21.91,thin few_tags,10000,251",
+      "7,coho,2026,all_ages,Cedar Creek,,32.00,0.32,2,480.00,21.91,thin few_tags,10000,251",
+      "7,coho,2026,unassigned,,,9968.00,99.68,,480.00,21.91,thin few_tags,10000,251",
+    ])
+  })
+}
+
+fn write_cedar_and_alder() {
+  write_file("r", releases_file([
+    "A,Cedar Creek,coho,2023,100,300",
+    "B,Alder Bay,coho,2024,100,100",
+  ]))
+}
+
+test "a thin week marks only its own block, and only unknown if its catch is" with scenarios {
+  with_tool(() => {
+    write_cedar_and_alder()
+    write_file("c", catches_file([
+      "7,coho,2026,31,1000,250", "7,coho,2026,33,500,10", "8,coho,2026,31,400,200",
+      "8,coho,2026,33,600,300", "8,coho,2026,35,1000,10",
+    ]))
+    write_file("t", recoveries_file([
+      "H1,7,coho,2026,31,A", "H2,7,coho,2026,31,A", "H3,7,coho,2026,33,unreadable",
+      "H4,8,coho,2026,31,B",
+    ]))
+    expect run_command("r c t --season") == summary_of(:apart, [
+      "7,coho,2026,hatchery,Cedar Creek,3,32.00,3.20,2,480.00,21.91,few_tags,1500,260",
+      "7,coho,2026,all_ages,Cedar Creek,,32.00,3.20,2,480.00,21.91,few_tags,1500,260",
+      "7,coho,2026,unassigned,,,968.00,96.80,,480.00,21.91,few_tags,1500,260",
+      "7,coho,2026,unknown,,,500.00,,,,,no_tag_read thin,1500,260",
+      "8,coho,2026,hatchery,Alder Bay,2,4.00,0.20,1,12.00,3.46,thin few_tags,2000,510",
+      "8,coho,2026,all_ages,Alder Bay,,4.00,0.20,1,12.00,3.46,thin few_tags,2000,510",
+      "8,coho,2026,unassigned,,,1996.00,99.80,,12.00,3.46,thin few_tags,2000,510",
+    ])
+  })
+}
+
+test "with --totals, one area's thin week marks every area's hatcheries" with scenarios {
+  with_tool(() => {
+    write_cedar_and_alder()
+    write_file("c", catches_file([
+      "7,coho,2026,31,1000,250", "8,coho,2026,31,400,200", "9,coho,2026,31,600,6",
+    ]))
+    write_file("t", recoveries_file([
+      "H1,7,coho,2026,31,A", "H2,7,coho,2026,31,A", "H3,8,coho,2026,31,B",
+    ]))
+    expect run_command("r c t --season --totals --exact") == summary_of(:together, [
+      "coho,2026,hatchery,Alder Bay,2,4,1/5,1,12,3.46,thin few_tags,2000,456",
+      "coho,2026,all_ages,Alder Bay,,4,1/5,1,12,3.46,thin few_tags,2000,456",
+      "coho,2026,hatchery,Cedar Creek,3,32,8/5,2,480,21.91,thin few_tags,2000,456",
+      "coho,2026,all_ages,Cedar Creek,,32,8/5,2,480,21.91,thin few_tags,2000,456",
+      "coho,2026,unassigned,,,1964,491/5,,492,22.18,thin few_tags,2000,456",
+    ])
   })
 }
 
