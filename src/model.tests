@@ -256,13 +256,13 @@ fn factors(week: Week, pool: [Week], source: Str, style: Style) -> Text {
   "{week_tags},{codes.size},{shown.join(",")},{listed.join(" ")}"
 }
 
-// Returns the notes that apply to any of the rows.
-fn notes(rows: [Row], min_rate: Int) -> Text {
+// Returns the notes that apply to any of the rows. A thin row among `others` counts too.
+fn notes(rows: [Row], min_rate: Int, others: [Row] = []) -> Text {
   sampled = rows.filter(row => not row.week.is_unsampled())
   var names = List<Text>()
   if rows.any(row => row.week.sampled == 0 and row.week.caught > 0) { names.push("not_sampled") }
   if sampled.any(row => row.source == "unknown,,") { names.push("no_tag_read") }
-  if sampled.any(row => 100 * sampled_in(row.pool) < min_rate * caught_in(row.pool)) {
+  if (sampled + others).any(row => 100 * sampled_in(row.pool) < min_rate * caught_in(row.pool)) {
     names.push("thin")
   }
 
@@ -393,7 +393,9 @@ fn model_summary(weeks: [Week], asked: Asked, areas: Areas, style: Style) -> Lis
       percent = if known == 0 { "" } else { share.shown(style) }
       tags = if source == "unassigned,," { "" } else { "{weights.size}" }
       var measures = "{percent},{tags},{variance.shown(style)},{variance.root()}"
-      var names = notes(rows.filter(row => summed.any(one => one.week == row.week)), asked.min_rate)
+      same_weeks = rows.filter(row => summed.any(one => one.week == row.week))
+      unassigned = own_rows.filter(row => row.source == "unassigned,," and source != "unknown,,")
+      var names = notes(same_weeks, asked.min_rate, unassigned)
       if source == "unknown,," {
         measures = ",,,"
       } else if weights.size < 10 {

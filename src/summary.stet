@@ -69,6 +69,10 @@ pub fn summarize(weeks: [WeekResult], areas: Areas) -> List<Block> {
   claim every block in result { sums_fish(block, weeks_in(weeks, block.place, areas)) }
   claim every block in result { adds_up(block) }
 
+  // Every row with a percent says `thin` if any of its block's known catch is, and none does
+  // otherwise.
+  claim every block in result { marks_thin(block, weeks_in(weeks, block.place, areas)) }
+
   by_place = weeks.group_by(week => place_of(week, areas))
   places = by_place.keys().sorted_by(place => (place.area else "", place.species, place.year))
   prove every place in places { by_place[place] == weeks_in(weeks, place, areas) } by {
@@ -93,6 +97,7 @@ fn block_of(place: Place, weeks: [WeekResult]) -> Block {
   claim counts_tags(result, tags_in(weeks))
   claim sums_fish(result, weeks)
   claim adds_up(result)
+  claim marks_thin(result, weeks)
 
   ages = ages_of(weeks)
   hatcheries = hatcheries_of(ages)
@@ -431,4 +436,19 @@ spec fn adds_up(block: Block) -> Bool {
 
 spec fn fish_in(total: Total?) -> Ratio {
   if total is some(sum) { sum.fish.ratio() } else { Ratio { top: 0, bottom: 1 } }
+}
+
+spec fn has_thin_known_catch(weeks: [WeekResult]) -> Bool {
+  any week in weeks {
+    week.outcome is :estimated(_, _) and week.sample.is_thin and week.sample.sampled > 0
+  }
+}
+
+spec fn marks_thin(block: Block, weeks: [WeekResult]) -> Bool {
+  is_thin = has_thin_known_catch(weeks)
+  (if block.unassigned is some(total) { total.notes.has(:thin) == is_thin } else { not is_thin })
+    and every hatchery in block.hatcheries {
+      hatchery.total.notes.has(:thin) == is_thin
+        and every age in hatchery.ages { age.total.notes.has(:thin) == is_thin }
+    }
 }
