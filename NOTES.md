@@ -27,6 +27,7 @@ None.
 13. No pool has weeks both inside and outside the range of `--pool`.
 14. I'm warned exactly when an area, species and year's weeks in the range of `--pool` aren't all
     one pool.
+15. If any of a block's known catch is thin, every row with a `percent` says so.
 
 ## Other rules
 
@@ -69,7 +70,8 @@ None.
   recoveries'. Records that are refused get none.
 - Rows are sorted by area (as text), species, year, week, hatchery and age.
 - In the weekly report with `--totals`, a row has the notes of every area for that species and week.
-  A summary's row has only the notes of the rows by area that it sums, even those of 0 fish.
+  Apart from `thin`, a summary's row has only the notes of the rows by area that it sums, even those
+  of 0 fish.
 - A summary's blocks are sorted by area (as text), species and year.
 - Halves round away from zero, and each row is rounded by itself, so printed rows may not add up to
   the last decimal. A negative `fish` or `percent` that rounds to zero is printed as `-0.00`.

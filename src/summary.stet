@@ -17,6 +17,11 @@ pub data Place { area: Text?, species: Text, year: Year }
 // One weekly row, or the sum of several.
 pub data Total { fish: Fraction, notes: List<Note> }
 
+fn Total.with_thin(self, is_thin: Bool) -> Total {
+  notes = Note.all.filter(one => if one is :thin { is_thin } else { @notes.has(one) })
+  Total { fish: @fish, notes }
+}
+
 // The read tags that an estimate rests on.
 pub data Evidence { tags: Int, variance: Fraction }
 
@@ -99,7 +104,10 @@ fn block_of(place: Place, weeks: [WeekResult]) -> Block {
   claim adds_up(result)
   claim marks_thin(result, weeks)
 
-  ages = ages_of(weeks)
+  // Each percent is of all the known catch, so a thin week bears even on ages that it has no row
+  // for.
+  unassigned = unassigned_of(weeks)
+  ages = ages_of(weeks, is_thin: unassigned is some(total) and total.notes.has(:thin))
   hatcheries = hatcheries_of(ages)
   evidence = combined(hatcheries.map(hatchery => hatchery.evidence))
   proof ages_are_kept(hatcheries, ages)
@@ -111,7 +119,7 @@ fn block_of(place: Place, weeks: [WeekResult]) -> Block {
     known: weeks.sum(week => if week.outcome is :unknown(_) { 0 } else { i128(week.caught) }),
     hatcheries,
     evidence,
-    unassigned: unassigned_of(weeks),
+    unassigned,
     unknown: unknown_of(weeks),
   }
 
@@ -120,7 +128,7 @@ fn block_of(place: Place, weeks: [WeekResult]) -> Block {
 }
 
 // Returns a total for each hatchery and age, in order.
-fn ages_of(weeks: [WeekResult]) -> List<Age> {
+fn ages_of(weeks: [WeekResult], is_thin: Bool) -> List<Age> {
   proved require every week in weeks { expansion.has_rows_for_tags(week) }
   claim result.all_distinct(age => age.origin)
   claim every tag in tags_in(weeks) {
@@ -153,7 +161,7 @@ fn ages_of(weeks: [WeekResult]) -> List<Age> {
   prove every tag in tags_in(weeks) { origins.has(tag.origin) }
   ages = origins.map(origin => Age {
     origin,
-    total: total_of(rows[origin].map(row => row.total)),
+    total: total_of(rows[origin].map(row => row.total)).with_thin(is_thin),
     evidence: evidence_of(tags[origin]),
   })
 
