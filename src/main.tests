@@ -815,6 +815,15 @@ test "bad records give their lines, and no estimates" with scenarios {
   })
 }
 
+test "a row of totals is refused, and doesn't double the catch" with scenarios {
+  with_tool(() => {
+    area = each("Total", "Subtotal", "7 TOTAL")
+    write_two_tags(["7,coho,2026,31,1000,250", "{area},coho,2026,31,1000,250"])
+    expect run_command("r c t --season --totals")
+      == CommandResult { exit_code: 1, stderr: "c:3: area {area} looks like a row of totals\n" }
+  })
+}
+
 test "a recovery that is entered again in another case is refused" with scenarios {
   with_tool(() => {
     write_three_releases()
