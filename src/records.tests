@@ -92,6 +92,51 @@ test "a name is refused just if a control character, U+200B or U+FEFF is left on
   }
 }
 
+table Affix | text: Str {
+  nothing   | ""
+  letters   | "Sub"
+  number    | "7 B"
+  mark      | "s:"
+  accent    | "í"
+  begun     | "to"
+}
+
+// With a letter left out, the word is an honest name, such as "Toal".
+test "a name with total in it, in any case, is refused just if it's an area" (
+  start: Affix,
+  capitals: [Bool; 5],
+  end: Affix,
+) {
+  (file, position, column) = each(name_cells)
+  left_out = each(none, 0, 2, 4)
+  var name = "{start.text}"
+  for at, letter in ["t", "o", "t", "a", "l"] {
+    if left_out != at {
+      name.add(if capitals[at] { letter.upper_ascii() } else { letter })
+    }
+  }
+
+  name.add(end.text)
+  refusal: List<Text> = [
+    "{["releases", "catches", "recoveries"][file]}:2: area {name} looks like a row of totals",
+  ]
+  is_refused = column == "area" and left_out is none
+  expect problems_with_name(file, position, name) == if is_refused { refusal } else { [] }
+}
+
+test "a row of totals is called that, whatever else is wrong with it" {
+  expect problems_of(
+    () => records_of(catches: ["Total,,,,1000,250", "7,coho,2026,31,5,6"], recoveries: [
+      ",Total,,,,2",
+    ])
+  )
+    == [
+      "catches:2: area Total looks like a row of totals",
+      "catches:3: more fish were sampled (6) than caught (5)",
+      "recoveries:2: area Total looks like a row of totals",
+    ]
+}
+
 test "a negative count is refused" {
   range = `should be a whole number from 0 to 9223372036854775807, not "-1"`
   expect problems_of(
