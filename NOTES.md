@@ -40,6 +40,7 @@ None.
   a tab is a control character. The message gives the first invisible character's code point.
 - A header is refused if it names a column twice, unless that's one of the columns that are ignored.
 - A blank cell is refused, and never read as zero or as unreadable. A wholly blank row is skipped.
+- A row of totals is refused as that, even if it also has blank or wrong cells.
 - Counts are whole numbers without separators, years have four digits, and a release has at least
   one tagged fish.
 - A recovery id is unique across all areas and years. Two rows with one id are refused if their

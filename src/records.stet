@@ -93,6 +93,7 @@ fn parse_release(row: Row) -> Release {
 const catch_columns: [Str] = ["area", "species", "year", "week", "caught", "sampled"]
 
 fn parse_catch(row: Row) -> Catch {
+  refuse_totals(row)
   stratum = parse_stratum(row)
   caught = row.number("caught", 0)
   sampled = row.number("sampled", 0)
@@ -106,11 +107,21 @@ fn parse_catch(row: Row) -> Catch {
 const recovery_columns: [Str] = ["recovery_id", "area", "species", "year", "week", "tag_code"]
 
 fn parse_recovery(row: Row) -> Recovery {
+  refuse_totals(row)
   Recovery {
     line: row.line(),
     id: row.name("recovery_id"),
     stratum: parse_stratum(row),
     tag_code: parse_tag_code(row),
+  }
+}
+
+// A row of totals would count its fish again. It often has blank cells too, so this is checked
+// first.
+fn refuse_totals(row: Row) {
+  area = row.cell("area")
+  if area.lower_ascii().contains("total") {
+    fail Mistake { message: "area {area} looks like a row of totals" }
   }
 }
 

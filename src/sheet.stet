@@ -17,10 +17,15 @@ pub type Row { names: [Text], reader: read csv.Reader }
 
 pub fn Row.line(self) -> Int { @reader.line }
 
-// Returns a cell without the spaces around it. A blank is never taken for a value.
-fn Row.text(self, column: Str) -> Text {
+// Returns a cell without the spaces around it.
+pub fn Row.cell(self, column: Str) -> Str {
   at = @names.find_where(name => name == column) else panic("`read_rows` checked the header")
-  cell = unicode.trim(@reader.row[at])
+  unicode.trim(@reader.row[at])
+}
+
+// A blank is never taken for a value.
+fn Row.text(self, column: Str) -> Text {
+  cell = @cell(column)
   if cell.is_empty() { fail Mistake { message: "{column} is blank" } }
   cell
 }
