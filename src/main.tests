@@ -802,6 +802,22 @@ test "a repeated recovery gets a warning, and changes nothing" with scenarios {
   })
 }
 
+test "two fish with a placeholder id count once, and aren't called a repeat" with scenarios {
+  with_tool(() => {
+    write_two_tags(["7,coho,2026,31,1000,250"])
+    header = "recovery_id,area,species,year,week,tag_code,length"
+    write_file("t", "{header}\nNA,7,coho,2026,31,A,61\nNA,7,coho,2026,31,A,70\n")
+    expect run_command("r c t --season --totals") == CommandResult {
+      ..summary_of(:together, [
+        "coho,2026,hatchery,Cedar Creek,3,16.00,1.60,1,240.00,15.49,few_tags,1000,250",
+        "coho,2026,all_ages,Cedar Creek,,16.00,1.60,1,240.00,15.49,few_tags,1000,250",
+        "coho,2026,unassigned,,,984.00,98.40,,240.00,15.49,few_tags,1000,250",
+      ]),
+      stderr: "t:3: warning: recovery NA differs from line 2 and may be another fish, but counts once\n",
+    }
+  })
+}
+
 test "bad records give their lines, and no estimates" with scenarios {
   with_tool(() => {
     write_file("r", releases_file(["A,Cedar,coho,2023,1,0", "A,Cedar,coho,2023,1,0"]))
