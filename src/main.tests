@@ -818,6 +818,81 @@ test "two fish with a placeholder id count once, and aren't called a repeat" wit
   })
 }
 
+// A cell in an ignored column, as it's typed and as it's compared.
+table Remark | typed: Str | value: Str {
+  blank      | ""         | ""
+  spaces     | "  "       | ""
+  small      | "f"        | "f"
+  padded     | "\u{a0}f " | "f"
+  quoted     | `"f"`      | "f"
+  capital    | "F"        | "F"
+  comma      | `"f,"`     | "f,"
+  comma_too  | `",f"`     | ",f"
+}
+
+// Each of an entry's cells that is read has one value, which `is_retyped` writes in another way.
+data Entry { has_placeholder: Bool, is_retyped: Bool, remarks: [Remark; 3] }
+type Entries = List<Entry> where it.size <= 6
+
+fn Entry.id(self) -> Str {
+  if @has_placeholder { "NA" } else { "H1" }
+}
+
+// The ignored columns are at both ends and in the middle. Two share a name, and one has none.
+fn entries_file(entries: [Entry]) -> Text {
+  var text = "note,recovery_id,area,species,,year,week,tag_code,note\n"
+  for entry in entries {
+    [first, second, third] = entry.remarks
+    rest = if entry.is_retyped { " 2026,01,UNREADABLE" } else { "2026,1,unreadable" }
+    text.add("{first.typed},{entry.id()},7,coho,{second.typed},{rest},{third.typed}\n")
+  }
+
+  text
+}
+
+fn expect_repeat_warnings(entries: [Entry]) {
+  var expected = "", firsts = List<Entry>()
+  for at, entry in entries {
+    first = entries.find_where(other => other.id() == entry.id()) else panic("it's one of them")
+    if first == at {
+      firsts.push(entry)
+      continue
+    }
+
+    is_same = entries[first].remarks.map(one => one.value) == entry.remarks.map(one => one.value)
+    expected.add("t:{at + 2}: warning: recovery {entry.id()} ")
+    expected.add(
+      if is_same {
+        "is repeated, and counts once\n"
+      } else {
+        "differs from line {first + 2} and may be another fish, but counts once\n"
+      }
+    )
+  }
+
+  write_file("t", entries_file(entries))
+  write_file("once", entries_file(firsts))
+  for report in reports {
+    expect run_command("r c t{report}")
+      == CommandResult { stdout: run_command("r c once{report}").stdout, stderr: expected }
+  }
+}
+
+test "a row is called a repeat just if its ignored cells are those of its id's first row" (
+  entries: Entries,
+) with scenarios {
+  with_tool(() => expect_repeat_warnings(entries))
+}
+
+test "each ignored cell is compared by itself, with the first row's" with scenarios {
+  first = Entry { has_placeholder: true, is_retyped: false, remarks: [:comma, :small, :blank] }
+  var second = Entry { ..first, is_retyped: true }
+  second.remarks[each(0..3)] = each(Remark.all)
+  moved = Entry { ..first, remarks: [:comma, :blank, :small] }
+  split_elsewhere = Entry { ..first, remarks: [:small, :comma_too, :blank] }
+  with_tool(() => expect_repeat_warnings([first, second, second, moved, split_elsewhere, first]))
+}
+
 test "bad records give their lines, and no estimates" with scenarios {
   with_tool(() => {
     write_file("r", releases_file(["A,Cedar,coho,2023,1,0", "A,Cedar,coho,2023,1,0"]))
