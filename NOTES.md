@@ -45,7 +45,8 @@ None.
   one tagged fish.
 - A recovery id is unique across all areas and years. Two rows with one id are refused if their
   area, species, year, week or tag code differs. Rows that differ only in ignored columns are one
-  recovery, with a warning.
+  recovery, with a warning. Ignored cells are compared as text, so `61.0` isn't `61` and `F`
+  isn't `f`.
 - Two rows for one tag code, or for one area, species and week, are refused even if they agree.
 - Also refused: more fish sampled than caught, more tags than sampled fish, more recoveries of a code
   than fish tagged with it, a recovery in a week with no catch record, a tag code that no release

@@ -13,8 +13,10 @@ pub data Tag { id: Text, release: Frozen<Release>? }
 pub data Week { line: Int, stratum: Stratum, caught: Count, sampled: Count, tags: List<Tag> }
   where sampled <= caught, tags.size <= sampled
 
-// `repeats` are the recoveries that were left out because an earlier line says the same.
-pub data Season { weeks: List<Week>, repeats: List<Recovery> }
+// A row that was left out because the one on `first_line` has its id and details.
+pub data Repeat { line: Int, id: Text, first_line: Int, has_same_ignored_cells: Bool }
+
+pub data Season { weeks: List<Week>, repeats: List<Repeat> }
 
 // Returns the weeks in order of area, species and time.
 pub fn link(records: Records) -> Season {
@@ -56,7 +58,7 @@ pub fn link(records: Records) -> Season {
   var problems = List<Problem>()
   releases = releases_by_code(records.releases, edit problems)
   var tally = Tally { weeks: weeks_without_tags(records.catches, edit problems), counted: Map() }
-  var repeats = List<Recovery>()
+  var repeats = List<Repeat>()
   for at, recovery in records.recoveries {
     invariant if are_consistent(records) { problems.is_empty() }
     invariant if problems.is_empty() { has_distinct_keys(records) }
@@ -79,7 +81,9 @@ pub fn link(records: Records) -> Season {
     prove tally.counted.get(recovery.id) is some(first) and have_same_details(first, recovery)
 
     prove if problems.is_empty() { has_release(recovery, records.releases) }
-    if not is_new { repeats.push(recovery) }
+    if not is_new {
+      repeats.push(repeat_of(tally.counted[recovery.id], recovery))
+    }
   }
 
   check_numbers_tagged(records.releases, tally.counted, edit problems)
@@ -95,6 +99,15 @@ pub fn link(records: Records) -> Season {
   }
 
   Season { weeks: tally.weeks.values().sorted_by(week => week.stratum), repeats }
+}
+
+fn repeat_of(first: Recovery, again: Recovery) -> Repeat {
+  Repeat {
+    line: again.line,
+    id: again.id,
+    first_line: first.line,
+    has_same_ignored_cells: again.ignored_cells == first.ignored_cells,
+  }
 }
 
 // The weeks so far, and the recoveries in them, by id.

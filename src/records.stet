@@ -47,8 +47,9 @@ pub fn Release.total(self) -> i128 { i128(@tagged) + @untagged }
 pub data Catch { line: Int, stratum: Stratum, caught: Count, sampled: Count }
   where sampled <= caught
 
-// One tag from one sampled fish. It has no code if it couldn't be read.
-pub data Recovery { line: Int, id: Text, stratum: Stratum, tag_code: Text? }
+// One tag from one sampled fish. It has no code if it couldn't be read. The rest of its row is kept
+// in `ignored_cells`, since that may tell two fish with one id apart.
+pub data Recovery { line: Int, id: Text, stratum: Stratum, tag_code: Text?, ignored_cells: Text }
 
 pub data Records { releases: List<Release>, catches: List<Catch>, recoveries: List<Recovery> }
 
@@ -113,6 +114,7 @@ fn parse_recovery(row: Row) -> Recovery {
     id: row.name("recovery_id"),
     stratum: parse_stratum(row),
     tag_code: parse_tag_code(row),
+    ignored_cells: row.ignored_cells(),
   }
 }
 

@@ -34,8 +34,8 @@ test "each kind of record is read" {
   ]
   expect found.catches == [Catch { line: 2, stratum: week_31(), caught: 50, sampled: 10 }]
   expect found.recoveries == [
-    Recovery { line: 2, id: "a", stratum: week_31(), tag_code: "050123" },
-    Recovery { line: 3, id: "b", stratum: week_31(), tag_code: none },
+    Recovery { line: 2, id: "a", stratum: week_31(), tag_code: "050123", ignored_cells: "" },
+    Recovery { line: 3, id: "b", stratum: week_31(), tag_code: none, ignored_cells: "" },
   ]
 }
 
@@ -48,7 +48,8 @@ test "names, ids and codes keep their case and zeros, and lose only the spaces a
     release => [release.tag_code, release.hatchery, release.species].join("/")
   ) == ["05aB/Cedar  Creek/Coho"]
   stratum = Stratum { ..week_31(), area: "07b", species: "Coho" }
-  expect found.recoveries == [Recovery { line: 2, id: "0aB", stratum, tag_code: "05aB" }]
+  expect found.recoveries
+    == [Recovery { line: 2, id: "0aB", stratum, tag_code: "05aB", ignored_cells: "" }]
 }
 
 const one_of_each: [Str] = ["A,H,coho,2023,1,0", "7B,coho,2026,31,50,10", "a,7B,coho,2026,31,A"]

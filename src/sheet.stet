@@ -13,7 +13,8 @@ pub data Problem { file: Kind, line: Int, message: Text, other: Place? = none }
 // What is wrong with one row.
 pub data Mistake { message: Text }
 
-pub type Row { names: [Text], reader: read csv.Reader }
+// `ignored` has the positions of the columns that aren't read.
+pub type Row { names: [Text], ignored: [Int], reader: read csv.Reader }
 
 pub fn Row.line(self) -> Int { @reader.line }
 
@@ -21,6 +22,12 @@ pub fn Row.line(self) -> Int { @reader.line }
 pub fn Row.cell(self, column: Str) -> Str {
   at = @names.find_where(name => name == column) else panic("`read_rows` checked the header")
   unicode.trim(@reader.row[at])
+}
+
+// Returns the ignored cells without the spaces around them, one on each line. No cell spans lines,
+// so two rows give the same text only if each of those cells is the same.
+pub fn Row.ignored_cells(self) -> Text {
+  @ignored.map(at => unicode.trim(@reader.row[at])).join("\n")
 }
 
 // A blank is never taken for a value.
@@ -79,6 +86,11 @@ pub fn read_rows<T: Owned>(
       return records
     }
 
+    var ignored = List<Int>()
+    for at, name in names {
+      if not columns.has(name) { ignored.push(at) }
+    }
+
     while next_row(edit reader) {
       if spans_lines(reader.row) {
         problems.push(Problem { file, line: reader.line, message: one_line_rule })
@@ -91,7 +103,7 @@ pub fn read_rows<T: Owned>(
         break
       }
 
-      record = parse(Row { names, reader }) catch Mistake(mistake) {
+      record = parse(Row { names, ignored, reader }) catch Mistake(mistake) {
         problems.push(Problem { file, line: reader.line, message: mistake.message })
         continue
       }

@@ -1,7 +1,6 @@
 // Finds what could make a figure mislead, in records that were accepted.
-import ./linking { Season, Week }
+import ./linking { Repeat, Season, Week }
 import ./pooling { WeekRange }
-import ./records { Recovery }
 import ./sheet { Problem }
 
 // Returns the warnings in order of file and line.
@@ -19,7 +18,12 @@ fn of_splits(weeks: [Week], range: WeekRange) -> List<Problem> {
   })
 }
 
-fn of_repeat(repeat: Recovery) -> Problem {
-  message = "recovery {repeat.id} is repeated, and counts once"
+fn of_repeat(repeat: Repeat) -> Problem {
+  message = if repeat.has_same_ignored_cells {
+    "recovery {repeat.id} is repeated, and counts once"
+  } else {
+    "recovery {repeat.id} differs from line {repeat.first_line} and may be another fish, but counts once"
+  }
+
   Problem { file: :recoveries, line: repeat.line, message }
 }
