@@ -893,6 +893,19 @@ test "each ignored cell is compared by itself, with the first row's" with scenar
   with_tool(() => expect_repeat_warnings([first, second, second, moved, split_elsewhere, first]))
 }
 
+test "a mistyped brood year gets a warning, at its release's line" with scenarios {
+  with_tool(() => {
+    write_two_tags(["7,coho,2026,31,1000,250"])
+    write_file("r", releases_file(["A,Cedar Creek,coho,2003,100,300"]))
+    expect run_command("r c t --totals") == CommandResult {
+      stdout: "species,year,week,result,hatchery,age,fish,notes\n"
+        + "coho,2026,31,hatchery,Cedar Creek,23,32.00,\n"
+        + "coho,2026,31,unassigned,,,968.00,\n",
+      stderr: "r:2: warning: tag code A gives an unlikely age, 23\n",
+    }
+  })
+}
+
 test "bad records give their lines, and no estimates" with scenarios {
   with_tool(() => {
     write_file("r", releases_file(["A,Cedar,coho,2023,1,0", "A,Cedar,coho,2023,1,0"]))
