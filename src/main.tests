@@ -906,6 +906,57 @@ test "a mistyped brood year gets a warning, at its release's line" with scenario
   })
 }
 
+type ReleaseIndex = Int where 0 <= it <= 2
+type BroodYear = Int where 2016 <= it <= 2026
+type CatchYear = Int where 2026 <= it <= 2028
+
+// A tag with no release is unreadable.
+data Found { release: ReleaseIndex?, year: CatchYear, is_in_area_8: Bool }
+type FoundTags = List<Found> where it.size <= 8
+
+// The first two releases are of one hatchery and species, so they can be in one row of a report.
+fn expect_age_warnings(brood_years: [BroodYear; 3], tags: [Found]) {
+  (codes, species) = (["C", "A", "B"], ["coho", "coho", "chinook"])
+  var releases = List<Text>(), catches = List<Text>(), recoveries = List<Text>(), expected = ""
+  for id, tag in tags {
+    area = if tag.is_in_area_8 { 8 } else { 7 }
+    week = "{area},{species[tag.release else 0]},{tag.year},1"
+    catches.push_unique("{week},100,50")
+    recoveries.push("{id},{week},{if tag.release is some(at) { codes[at] } else { "unreadable" }}")
+  }
+
+  for at, brood_year in brood_years {
+    releases.push("{codes[at]},Cedar,{species[at]},{brood_year},100,0")
+    for age in [0, 9, 10, 11, 12] {
+      if tags.any(tag => tag.release == at and tag.year == brood_year + age) {
+        expected.add("r:{at + 2}: warning: tag code {codes[at]} gives an unlikely age, {age}\n")
+      }
+    }
+  }
+
+  write_file("r", releases_file(releases.map(row => row[..])))
+  write_file("c", catches_file(catches.map(row => row[..])))
+  write_file("t", recoveries_file(recoveries.map(row => row[..])))
+  for report in reports {
+    found = run_command("r c t{report}")
+    expect (found.exit_code, found.stderr) == (0, expected)
+  }
+}
+
+test "each release gets one warning for each unlikely age that was recovered" (
+  brood_years: [BroodYear; 3],
+  tags: FoundTags,
+) with scenarios {
+  with_tool(() => expect_age_warnings(brood_years, tags))
+}
+
+test "ages 1 to 8 are likely, and a release with no recovered tag has no age" with scenarios {
+  brood_year: BroodYear = each(2016..=2026)
+  tag = Found { release: each(0, 2), year: 2026, is_in_area_8: false }
+  tags = [Found { ..tag, year: 2027 }, tag, Found { ..tag, is_in_area_8: true }]
+  with_tool(() => expect_age_warnings([brood_year; 3], tags))
+}
+
 test "bad records give their lines, and no estimates" with scenarios {
   with_tool(() => {
     write_file("r", releases_file(["A,Cedar,coho,2023,1,0", "A,Cedar,coho,2023,1,0"]))
