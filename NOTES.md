@@ -69,7 +69,7 @@ None.
 - A week that wasn't sampled splits the range even as its first or last week, unless it's the only
   week there. The warning gives the range without leading zeros.
 - Warnings come before the report, in order of line: the releases', then the catches', then the
-  recoveries'. Records that are refused get none.
+  recoveries'. One release's go from the youngest age up. Records that are refused get none.
 - Rows are sorted by area (as text), species, year, week, hatchery and age.
 - In the weekly report with `--totals`, a row has the notes of every area for that species and week.
   Apart from `thin`, a summary's row has only the notes of the rows by area that it sums, even those

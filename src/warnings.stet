@@ -1,13 +1,34 @@
 // Finds what could make a figure mislead, in records that were accepted.
+import ./expansion
 import ./linking { Repeat, Season, Week }
 import ./pooling { WeekRange }
 import ./sheet { Problem }
 
+const oldest_likely_age = 8
+
 // Returns the warnings in order of file and line.
 pub fn of_season(season: Season, named: WeekRange?) -> List<Problem> {
-  var found = season.repeats.map(of_repeat)
+  var found = of_ages(season.weeks) + season.repeats.map(of_repeat)
   if named is some(range) { found.append(of_splits(season.weeks, range)) }
   found.sorted_by(warning => (Int(warning.file), warning.line))
+}
+
+// An age that few salmon are caught at suggests a mistyped brood year.
+fn of_ages(weeks: [Week]) -> List<Problem> {
+  var unlikely = Set<(Int, Int, Text)>()
+  for week in weeks {
+    for tag in week.tags {
+      release = tag.release else continue
+      age = expansion.origin_of(release.value, week.stratum.year).age
+      if age == 0 or age > oldest_likely_age { unlikely.add((release.line, age, release.tag_code)) }
+    }
+  }
+
+  unlikely.keys().sorted().map(((line, age, code)) => Problem {
+    file: :releases,
+    line,
+    message: "tag code {code} gives an unlikely age, {age}",
+  })
 }
 
 fn of_splits(weeks: [Week], range: WeekRange) -> List<Problem> {
