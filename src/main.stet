@@ -114,6 +114,15 @@ fn main() -> u8 {
     last cli.read<Options> returned asked and min_rate == asked.min_rate and named == asked.pool
   }
 
+  // No report is printed without looking for warnings, in the same records and range.
+  claim before io.with_stdout(_) { warnings.of_season returned _ }
+  claim before warnings.of_season(given, named) {
+    last linking.link returned linked
+      and identical(given, linked)
+      and last cli.read<Options> returned asked
+      and named == asked.pool
+  }
+
   options = cli.read<Options>("expand-tags") catch e { return cli.report(pool_error() else e) }
   if pool_error() is some(e) { return cli.report(e) }
 

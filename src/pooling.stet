@@ -1,5 +1,7 @@
 // Joins the weeks that the user named, and joins weeks that were sampled too thinly to the weeks
 // beside them.
+part proofs/pooling
+
 import ./fraction { Fraction }
 import ./linking { Week }
 import ./records { Fishery, WeekNumber }
@@ -105,8 +107,16 @@ pub data Split { week: WeekNumber, cause: Cause, line: Int }
 
 // Returns the earliest split of each fishery whose weeks in the range aren't all one pool.
 pub fn splits(weeks: [Week], range: WeekRange) -> Map<Fishery, Split> {
+  claim every fishery: Fishery {
+    result.has(fishery) == any at in 1..weeks.size { is_break(weeks, at, fishery, range) }
+  }
+
   var found = Map<Fishery, Split>()
   for at in 1..weeks.size {
+    invariant every key: Fishery {
+      found.has(key) == any done in 1..at { is_break(weeks, done, key, range) }
+    }
+
     before = weeks[at - 1]
     after = weeks[at]
     if not is_named(before, range) or not is_named(after, range) { continue }
@@ -116,6 +126,23 @@ pub fn splits(weeks: [Week], range: WeekRange) -> Map<Fishery, Split> {
   }
 
   found
+}
+
+// A fishery has a split exactly when its weeks in the range aren't all one pool, at any rate.
+pub proof fn splits_match_pools(
+  weeks: [Week],
+  min_rate: Percent,
+  fishery: Fishery,
+  range: WeekRange,
+) {
+  require linking.is_in_order(weeks)
+  claim if splits(weeks, range) returns found and pool_weeks(weeks, min_rate, range) returns pools {
+    found.has(fishery) != are_one_pool(weeks, pools, fishery, range)
+  }
+
+  if pool_weeks(weeks, min_rate, range) returns pools {
+    breaks_match_pools(weeks, pools, min_rate, fishery, range)
+  }
 }
 
 fn split_between(before: Week, after: Week, range: WeekRange) -> Split {
@@ -249,6 +276,28 @@ pub spec fn has_every_neighbor(weeks: [Week], pool: Pool, named: WeekRange?) -> 
   every first, before in weeks {
     every second, after in weeks {
       if are_neighbors(before, after, named) {
+        (pool.start <= first < pool.end) == (pool.start <= second < pool.end)
+      }
+    }
+  }
+}
+
+pub spec fn is_named_in(week: Week, fishery: Fishery, range: WeekRange) -> Bool {
+  week.stratum.area == fishery.area
+    and week.stratum.species == fishery.species
+    and week.stratum.year == fishery.year
+    and is_inside(week, range)
+}
+
+// Whether the fishery's weeks in the range are all in the same pool.
+pub spec fn are_one_pool(weeks: [Week], pools: [Pool], fishery: Fishery, range: WeekRange) -> Bool {
+  every pool in pools { has_all_or_none(weeks, pool, fishery, range) }
+}
+
+pub spec fn has_all_or_none(weeks: [Week], pool: Pool, fishery: Fishery, range: WeekRange) -> Bool {
+  every first, one in weeks {
+    every second, other in weeks {
+      if is_named_in(one, fishery, range) and is_named_in(other, fishery, range) {
         (pool.start <= first < pool.end) == (pool.start <= second < pool.end)
       }
     }

@@ -18,6 +18,8 @@ pub data Place { area: Text?, species: Text, year: Year }
 pub data Total { fish: Fraction, notes: List<Note> }
 
 fn Total.with_thin(self, is_thin: Bool) -> Total {
+  claim result.fish == @fish and result.notes.has(:thin) == is_thin
+
   notes = Note.all.filter(one => if one is :thin { is_thin } else { @notes.has(one) })
   Total { fish: @fish, notes }
 }
@@ -140,6 +142,7 @@ fn ages_of(weeks: [WeekResult], is_thin: Bool) -> List<Age> {
   }
 
   claim are_ages_of(result, shares_in(weeks))
+  claim every age in result { age.total.notes.has(:thin) == is_thin }
 
   weekly = hatchery_rows(weeks)
   rows = weekly.group_by(row => row.origin)
@@ -177,6 +180,11 @@ fn hatcheries_of(ages: [Age]) -> List<Hatchery> {
     is_combined(hatchery.evidence, hatchery.ages.map(age => age.evidence))
   }
 
+  claim every hatchery in result {
+    not hatchery.ages.is_empty()
+      and hatchery.total.notes.has(:thin) == hatchery.ages.any(age => age.total.notes.has(:thin))
+  }
+
   by_name = ages.group_by(age => age.origin.hatchery)
   by_name.keys().map(name => Hatchery {
     name,
@@ -205,6 +213,7 @@ fn hatchery_rows(weeks: [WeekResult]) -> List<HatcheryRow> {
 
 fn unassigned_of(weeks: [WeekResult]) -> Total? {
   claim is_total_if_any(result, unassigned_in(weeks))
+  claim (result is some(total) and total.notes.has(:thin)) == has_thin_known_catch(weeks)
 
   rows = weeks.filter_map(week => if week.outcome is :estimated(_, fish) {
     row_of(week, fish)
@@ -231,12 +240,14 @@ fn unknown_of(weeks: [WeekResult]) -> Total? {
 
 fn row_of(week: WeekResult, fish: Fraction) -> Total {
   claim result.fish == fish
+  claim result.notes.has(:thin) == (week.sample.is_thin and week.sample.sampled > 0)
 
   Total { fish, notes: Note.all.filter(one => one.applies_to(week)) }
 }
 
 fn total_of(rows: [Total]) -> Total {
   claim is_total_of(result, rows.map(row => row.fish.ratio()))
+  claim result.notes.has(:thin) == rows.any(row => row.notes.has(:thin))
 
   Total {
     fish: fraction.sum(rows.map(row => row.fish)),

@@ -8,6 +8,10 @@ const oldest_likely_age = 8
 
 // Returns the warnings in order of file and line.
 pub fn of_season(season: Season, named: WeekRange?) -> List<Problem> {
+  // The catches get one warning for each split, and no other.
+  claim result.count(warning => warning.file is :catches)
+    == if named is some(range) { pooling.splits(season.weeks, range).size } else { 0 }
+
   var found = of_ages(season.weeks) + season.repeats.map(of_repeat)
   if named is some(range) { found.append(of_splits(season.weeks, range)) }
   found.sorted_by(warning => (Int(warning.file), warning.line))
@@ -15,6 +19,8 @@ pub fn of_season(season: Season, named: WeekRange?) -> List<Problem> {
 
 // An age that few salmon are caught at suggests a mistyped brood year.
 fn of_ages(weeks: [Week]) -> List<Problem> {
+  claim every warning in result { warning.file is :releases }
+
   var unlikely = Set<(Int, Int, Text)>()
   for week in weeks {
     for tag in week.tags {
@@ -32,6 +38,9 @@ fn of_ages(weeks: [Week]) -> List<Problem> {
 }
 
 fn of_splits(weeks: [Week], range: WeekRange) -> List<Problem> {
+  claim every warning in result { warning.file is :catches }
+  claim result.size == pooling.splits(weeks, range).size
+
   pooling.splits(weeks, range).map((fishery, split) => Problem {
     file: :catches,
     line: split.line,

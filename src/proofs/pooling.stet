@@ -1,0 +1,114 @@
+// Lemmas that relate the splits of the range to the pools.
+part of pooling
+
+// Whether the week at `at` and the one before it are both named weeks of the fishery, and can't
+// share a pool.
+spec fn is_break(weeks: [Week], at: Int, fishery: Fishery, range: WeekRange) -> Bool {
+  0 < at < weeks.size
+    and is_named_in(weeks[at - 1], fishery, range)
+    and is_named_in(weeks[at], fishery, range)
+    and not is_joint(weeks, at, range)
+}
+
+proof fn breaks_match_pools(
+  weeks: [Week],
+  pools: [Pool],
+  min_rate: Int,
+  fishery: Fishery,
+  range: WeekRange,
+) {
+  require linking.is_in_order(weeks), covers_once(pools, weeks.size)
+  require every pool in pools {
+    is_unbroken(weeks, pool, range) and is_finished(weeks, pool, min_rate, range)
+  }
+
+  claim are_one_pool(weeks, pools, fishery, range)
+    == every at in 1..weeks.size { not is_break(weeks, at, fishery, range) }
+
+  prove every at in 1..weeks.size {
+    if is_break(weeks, at, fishery, range) { not are_one_pool(weeks, pools, fishery, range) }
+  } by {
+    break_parts_pools(weeks, pools, at, fishery, range)
+  }
+
+  if every at in 1..weeks.size { not is_break(weeks, at, fishery, range) } {
+    prove every pool in pools { has_all_or_none(weeks, pool, fishery, range) } by {
+      pool_takes_all(weeks, pool, min_rate, fishery, range)
+    }
+  }
+}
+
+proof fn has_pool(pools: [Pool], count: Int, at: Int) {
+  require covers_once(pools, count), 0 <= at < count
+  claim any pool in pools { pool.start <= at < pool.end }
+
+  last = pools.size - 1
+  if at < pools[last].start { has_pool(pools[..last], pools[last].start, at) }
+}
+
+// A fishery's named weeks are next to each other in the list.
+proof fn named_between(weeks: [Week], first: Int, last: Int, fishery: Fishery, range: WeekRange) {
+  require linking.is_in_order(weeks), 0 <= first <= last < weeks.size
+  require is_named_in(weeks[first], fishery, range), is_named_in(weeks[last], fishery, range)
+  claim every at in first..last + 1 { is_named_in(weeks[at], fishery, range) }
+}
+
+proof fn break_parts_pools(
+  weeks: [Week],
+  pools: [Pool],
+  at: Int,
+  fishery: Fishery,
+  range: WeekRange,
+) {
+  require covers_once(pools, weeks.size), every pool in pools { is_unbroken(weeks, pool, range) }
+  require is_break(weeks, at, fishery, range)
+  claim not are_one_pool(weeks, pools, fishery, range)
+
+  has_pool(pools, weeks.size, at)
+}
+
+proof fn pool_ends_at_break(
+  weeks: [Week],
+  pool: Pool,
+  inside: Int,
+  outside: Int,
+  fishery: Fishery,
+  range: WeekRange,
+) {
+  require linking.is_in_order(weeks), pool.start <= inside < pool.end <= weeks.size
+  require 0 <= outside < weeks.size, outside < pool.start or outside >= pool.end
+  require is_named_in(weeks[inside], fishery, range), is_named_in(weeks[outside], fishery, range)
+  require not is_joint(weeks, pool.start, range), not is_joint(weeks, pool.end, range)
+  claim is_break(weeks, pool.start, fishery, range) or is_break(weeks, pool.end, fishery, range)
+
+  named_between(weeks, min(inside, outside), max(inside, outside), fishery, range)
+}
+
+proof fn pool_takes_all(
+  weeks: [Week],
+  pool: Pool,
+  min_rate: Int,
+  fishery: Fishery,
+  range: WeekRange,
+) {
+  require linking.is_in_order(weeks), is_unbroken(weeks, pool, range)
+  require is_finished(weeks, pool, min_rate, range)
+  require not is_break(weeks, pool.start, fishery, range),
+    not is_break(weeks, pool.end, fishery, range)
+  claim has_all_or_none(weeks, pool, fishery, range)
+
+  pool_has_one_side(weeks, pool, range)
+  prove every first in 0..weeks.size {
+    every second in 0..weeks.size {
+      if is_named_in(weeks[first], fishery, range)
+          and is_named_in(weeks[second], fishery, range)
+          and pool.start <= first < pool.end {
+        pool.start <= second < pool.end
+      }
+    }
+  } by {
+    if second < pool.start or second >= pool.end {
+      pool_ends_at_break(weeks, pool, first, second, fishery, range)
+    }
+  }
+}
