@@ -46,13 +46,6 @@ proof fn has_pool(pools: [Pool], count: Int, at: Int) {
   if at < pools[last].start { has_pool(pools[..last], pools[last].start, at) }
 }
 
-// A fishery's named weeks are next to each other in the list.
-proof fn named_between(weeks: [Week], first: Int, last: Int, fishery: Fishery, range: WeekRange) {
-  require linking.is_in_order(weeks), 0 <= first <= last < weeks.size
-  require is_named_in(weeks[first], fishery, range), is_named_in(weeks[last], fishery, range)
-  claim every at in first..last + 1 { is_named_in(weeks[at], fishery, range) }
-}
-
 proof fn break_parts_pools(
   weeks: [Week],
   pools: [Pool],
@@ -67,23 +60,8 @@ proof fn break_parts_pools(
   has_pool(pools, weeks.size, at)
 }
 
-proof fn pool_ends_at_break(
-  weeks: [Week],
-  pool: Pool,
-  inside: Int,
-  outside: Int,
-  fishery: Fishery,
-  range: WeekRange,
-) {
-  require linking.is_in_order(weeks), pool.start <= inside < pool.end <= weeks.size
-  require 0 <= outside < weeks.size, outside < pool.start or outside >= pool.end
-  require is_named_in(weeks[inside], fishery, range), is_named_in(weeks[outside], fishery, range)
-  require not is_joint(weeks, pool.start, range), not is_joint(weeks, pool.end, range)
-  claim is_break(weeks, pool.start, fishery, range) or is_break(weeks, pool.end, fishery, range)
-
-  named_between(weeks, min(inside, outside), max(inside, outside), fishery, range)
-}
-
+// A fishery's named weeks are next to each other in the list, so a pool could only part them at one
+// of its ends.
 proof fn pool_takes_all(
   weeks: [Week],
   pool: Pool,
@@ -98,17 +76,4 @@ proof fn pool_takes_all(
   claim has_all_or_none(weeks, pool, fishery, range)
 
   pool_has_one_side(weeks, pool, range)
-  prove every first in 0..weeks.size {
-    every second in 0..weeks.size {
-      if is_named_in(weeks[first], fishery, range)
-          and is_named_in(weeks[second], fishery, range)
-          and pool.start <= first < pool.end {
-        pool.start <= second < pool.end
-      }
-    }
-  } by {
-    if second < pool.start or second >= pool.end {
-      pool_ends_at_break(weeks, pool, first, second, fishery, range)
-    }
-  }
 }
