@@ -3,7 +3,7 @@ import ./report
 import ./samples { records_of }
 import ./summary
 
-const releases: [Str] = [
+const releases: List<Text> = [
   "A,Cedar,coho,2023,100,300",
   "B,Cedar,coho,2023,300,100",
   "C,Cedar,coho,2024,100,0",
@@ -16,8 +16,7 @@ fn expanded(catches: [Str], tags: [Str], named: WeekRange? = none) -> List<Text>
   var recoveries = List<Text>()
   for id, tag in tags { recoveries.push("{id},7,coho,2026,{tag}") }
   rows = catches.map(row => "7,coho,2026,{row}")
-  season =
-    linking.link(records_of(releases, rows.map(row => row[..]), recoveries.map(row => row[..])))
+  season = linking.link(records_of(releases, rows, recoveries))
   expand(season.weeks, 20, named).map(week => match week.outcome {
     :unknown(reason) => "{week.caught} {reason.name}"
     :estimated(estimates, unassigned) => {

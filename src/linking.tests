@@ -1,6 +1,6 @@
 import ./samples { problems_of, records_of }
 
-const two_releases: [Str] = ["A,Cedar,coho,2023,100,0", "B,Alder,coho,2024,100,0"]
+const two_releases: List<Text> = ["A,Cedar,coho,2023,100,0", "B,Alder,coho,2024,100,0"]
 
 // Lists each week, with each of its tags and that tag's hatchery.
 fn outline(season: Season) -> List<Text> {
@@ -32,7 +32,7 @@ test "a recovery that is entered twice counts once" {
 }
 
 test "every repeat of a recovery is reported" {
-  rows: [Str] = ["a,7,coho,2026,9,A", "b,7,coho,2026,9,unreadable"]
+  rows: List<Text> = ["a,7,coho,2026,9,A", "b,7,coho,2026,9,unreadable"]
   season = link(records_of(two_releases, ["7,coho,2026,9,50,2"], rows + rows + rows))
   expect season.repeats.map(repeat => repeat.line) == [4, 5, 6, 7]
 }

@@ -508,7 +508,7 @@ test "the widest range pools the sampled weeks, and leaves unsampled catch unkno
 }
 
 // Writes these catches, and one release with two tags in area 7's week 31.
-fn write_two_tags(catches: [Str]) {
+fn write_two_tags(catches: [Text]) {
   write_file("r", releases_file(["A,Cedar Creek,coho,2023,100,300"]))
   write_file("c", catches_file(catches))
   write_file("t", recoveries_file(["H1,7,coho,2026,31,A", "H2,7,coho,2026,31,A"]))
@@ -578,7 +578,7 @@ fn expect_split_warnings(plans: [Plan], first: Int, last: Int, min_rate: Int) {
     }
   }
 
-  write_file("c", catches_file(rows.map(row => row[..])))
+  write_file("c", catches_file(rows))
   write_file("t", recoveries_file([]))
   option = "--pool {first}-{last}"
   command = "r c t --min-rate {min_rate} {option}"
@@ -934,9 +934,9 @@ fn expect_age_warnings(brood_years: [BroodYear; 3], tags: [Found]) {
     }
   }
 
-  write_file("r", releases_file(releases.map(row => row[..])))
-  write_file("c", catches_file(catches.map(row => row[..])))
-  write_file("t", recoveries_file(recoveries.map(row => row[..])))
+  write_file("r", releases_file(releases))
+  write_file("c", catches_file(catches))
+  write_file("t", recoveries_file(recoveries))
   for report in reports {
     found = run_command("r c t{report}")
     expect (found.exit_code, found.stderr) == (0, expected)

@@ -87,11 +87,7 @@ fn files_of(weeks: [Week]) -> List<Text> {
   }
 
   twice = recoveries + recoveries
-  [
-    releases_file(releases.map(row => row[..])),
-    catches_file(catches.map(row => row[..])),
-    recoveries_file(twice.map(row => row[..])),
-  ]
+  [releases_file(releases), catches_file(catches), recoveries_file(twice)]
 }
 
 fn caught_in(pool: [Week]) -> Int { pool.sum(week => week.caught) }

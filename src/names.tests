@@ -1,7 +1,7 @@
 import ./linking
 import ./samples { problems_of, records_of }
 
-fn refusals(releases: [Str] = [], catches: [Str] = [], recoveries: [Str] = []) -> List<Text> {
+fn refusals(releases: [Text] = [], catches: [Text] = [], recoveries: [Text] = []) -> List<Text> {
   problems_of(() => linking.link(records_of(releases, catches, recoveries)))
 }
 

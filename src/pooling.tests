@@ -2,7 +2,7 @@ import ./linking
 import ./samples { records_of }
 
 // Returns the week numbers of each pool.
-fn pools_of(catches: [Str], min_rate: Percent = 20, named: WeekRange? = none) -> Text {
+fn pools_of(catches: [Text], min_rate: Percent = 20, named: WeekRange? = none) -> Text {
   weeks = linking.link(records_of(catches: catches)).weeks
   pool_weeks(weeks, min_rate, named)
     .map(pool => weeks[pool.start..pool.end].map(week => "{week.stratum.week}").join("+"))
@@ -13,7 +13,7 @@ fn pools_of(catches: [Str], min_rate: Percent = 20, named: WeekRange? = none) ->
 fn pools_with_samples(samples: [Int], min_rate: Percent = 20, named: WeekRange? = none) -> Text {
   var rows = List<Text>()
   for at, sampled in samples { rows.push("7,coho,2026,{at + 1},100,{sampled}") }
-  pools_of(rows.map(row => row[..]), min_rate, named)
+  pools_of(rows, min_rate, named)
 }
 
 test "a week at the minimum rate isn't thin" {
@@ -92,7 +92,7 @@ test "a closed week is pooled inside the range, and not outside it" {
   open = each(0..=5)
   rows =
     [1, 2, 3, 4, 5].map(week => "7,coho,2026,{week},{if week == open { "9,1" } else { "0,0" }}")
-  expect pools_of(rows.map(row => row[..]), named: two_to_four) == "1 2+3+4 5"
+  expect pools_of(rows, named: two_to_four) == "1 2+3+4 5"
 }
 
 test "a named week that nobody sampled stays alone, and splits the range" {

@@ -5,19 +5,19 @@ import ./sheet { Problem }
 pub const spans_lines =
   "a cell must stay on one line, but a quote in this row takes in a line break"
 
-pub fn releases_file(rows: [Str]) -> Text {
+pub fn releases_file(rows: [Text]) -> Text {
   file("tag_code,hatchery,species,brood_year,tagged,untagged", rows)
 }
 
-pub fn catches_file(rows: [Str]) -> Text { file("area,species,year,week,caught,sampled", rows) }
+pub fn catches_file(rows: [Text]) -> Text { file("area,species,year,week,caught,sampled", rows) }
 
-pub fn recoveries_file(rows: [Str]) -> Text {
+pub fn recoveries_file(rows: [Text]) -> Text {
   file("recovery_id,area,species,year,week,tag_code", rows)
 }
 
-fn file(header: Str, rows: [Str]) -> Text { "{header}\n{rows.join("\n")}\n" }
+fn file(header: Str, rows: [Text]) -> Text { "{header}\n{rows.join("\n")}\n" }
 
-pub fn records_of(releases: [Str] = [], catches: [Str] = [], recoveries: [Str] = []) -> Records {
+pub fn records_of(releases: [Text] = [], catches: [Text] = [], recoveries: [Text] = []) -> Records {
   records.parse(releases_file(releases), catches_file(catches), recoveries_file(recoveries))
 }
 
