@@ -2,53 +2,29 @@
 import csv
 import server/scenarios { CommandResult, run_command, start_command, write_file }
 import ./samples { catches_file, recoveries_file, releases_file, spans_lines }
-
-// Runs a test's commands on a machine that has a small season in the files r, c and t.
-fn with_tool(scene: fn()) {
-  releases = releases_file(["A,Cedar,coho,2023,100,300", "B,Cedar,coho,2023,300,100"])
-  catches = catches_file(["7,coho,2026,1,300,10", "7,coho,2026,2,100,80", "7,coho,2026,3,70,0"])
-  recoveries =
-    recoveries_file(["a,7,coho,2026,1,B", "b,7,coho,2026,2,A", "c,7,coho,2026,2,unreadable"])
-  scenarios.run(
-    main,
-    autostart: false,
-    files: [("r", releases), ("c", catches), ("t", recoveries)],
-    scene,
-  )
-}
-
-fn table_of(rows: [Str]) -> Text {
-  "area,species,year,week,result,hatchery,age,fish,notes,week_caught,week_sampled,"
-    + "pool_first_week,pool_last_week,pool_caught,pool_sampled,pool_tags_found,pool_tags_read,"
-    + "week_tags,pool_tags,sample_factor,read_factor,release_factor,week_share,tag_codes\n"
-    + "{rows.join("\n")}\n"
-}
+import ./tool { season_report, totals_report, weekly_report, with_tool }
 
 test "estimates are printed with their factors" with scenarios {
   with_tool(() => {
-    expect run_command("r c t") == CommandResult {
-      stdout: table_of([
-        "7,coho,2026,1,hatchery,Cedar,3,29.78,,300,10,1,2,400,90,3,2,1,2,4.4444,1.5000,2.6667,0.8375,A (1 x 4.0000) B (1 x 1.3333)",
-        "7,coho,2026,1,unassigned,,,270.22,,300,10,1,2,400,90,3,2,,,,,,,",
-        "7,coho,2026,2,hatchery,Cedar,3,5.78,,100,80,1,2,400,90,3,2,1,2,4.4444,1.5000,2.6667,0.1625,A (1 x 4.0000) B (1 x 1.3333)",
-        "7,coho,2026,2,unassigned,,,94.22,,100,80,1,2,400,90,3,2,,,,,,,",
-        "7,coho,2026,3,unknown,,,70.00,not_sampled,70,0,3,3,70,0,0,0,,,,,,,",
-      ]),
-    }
+    expect run_command("r c t") == weekly_report([
+      "7,coho,2026,1,hatchery,Cedar,3,29.78,,300,10,1,2,400,90,3,2,1,2,4.4444,1.5000,2.6667,0.8375,A (1 x 4.0000) B (1 x 1.3333)",
+      "7,coho,2026,1,unassigned,,,270.22,,300,10,1,2,400,90,3,2,,,,,,,",
+      "7,coho,2026,2,hatchery,Cedar,3,5.78,,100,80,1,2,400,90,3,2,1,2,4.4444,1.5000,2.6667,0.1625,A (1 x 4.0000) B (1 x 1.3333)",
+      "7,coho,2026,2,unassigned,,,94.22,,100,80,1,2,400,90,3,2,,,,,,,",
+      "7,coho,2026,3,unknown,,,70.00,not_sampled,70,0,3,3,70,0,0,0,,,,,,,",
+    ])
   })
 }
 
 test "--exact prints fractions, and --min-rate decides what is pooled" with scenarios {
   with_tool(() => {
-    expect run_command("r c t --exact --min-rate 3") == CommandResult {
-      stdout: table_of([
-        "7,coho,2026,1,hatchery,Cedar,3,40,,300,10,1,1,300,10,1,1,1,1,30,1,4/3,1,B (1 x 4/3)",
-        "7,coho,2026,1,unassigned,,,260,,300,10,1,1,300,10,1,1,,,,,,,",
-        "7,coho,2026,2,hatchery,Cedar,3,10,,100,80,2,2,100,80,2,1,1,1,5/4,2,4,1,A (1 x 4)",
-        "7,coho,2026,2,unassigned,,,90,,100,80,2,2,100,80,2,1,,,,,,,",
-        "7,coho,2026,3,unknown,,,70,not_sampled,70,0,3,3,70,0,0,0,,,,,,,",
-      ]),
-    }
+    expect run_command("r c t --exact --min-rate 3") == weekly_report([
+      "7,coho,2026,1,hatchery,Cedar,3,40,,300,10,1,1,300,10,1,1,1,1,30,1,4/3,1,B (1 x 4/3)",
+      "7,coho,2026,1,unassigned,,,260,,300,10,1,1,300,10,1,1,,,,,,,",
+      "7,coho,2026,2,hatchery,Cedar,3,10,,100,80,2,2,100,80,2,1,1,1,5/4,2,4,1,A (1 x 4)",
+      "7,coho,2026,2,unassigned,,,90,,100,80,2,2,100,80,2,1,,,,,,,",
+      "7,coho,2026,3,unknown,,,70,not_sampled,70,0,3,3,70,0,0,0,,,,,,,",
+    ])
   })
 }
 
@@ -58,26 +34,24 @@ test "--totals adds up the areas before it rounds, and keeps unknown catch apart
       "7,coho,2026,10,9,9", "8,coho,2026,9,9,9", "9,coho,2026,9,9,9", "6,coho,2026,9,70,0",
     ]))
     write_file("t", recoveries_file(["a,8,coho,2026,9,B", "b,9,coho,2026,9,B"]))
-    expect run_command("r c t --totals").stdout.lines() == [
-      "species,year,week,result,hatchery,age,fish,notes",
+    expect run_command("r c t --totals") == totals_report([
       "coho,2026,9,hatchery,Cedar,3,2.67,not_sampled",
       "coho,2026,9,unassigned,,,15.33,not_sampled",
       "coho,2026,9,unknown,,,70.00,not_sampled",
       "coho,2026,10,unassigned,,,9.00,",
-    ]
+    ])
   })
 }
 
 test "--totals follows --exact and --min-rate" with scenarios {
   with_tool(() => {
-    expect run_command("r c t --totals --exact --min-rate 30").stdout.lines() == [
-      "species,year,week,result,hatchery,age,fish,notes",
+    expect run_command("r c t --totals --exact --min-rate 30") == totals_report([
       "coho,2026,1,hatchery,Cedar,3,268/9,thin",
       "coho,2026,1,unassigned,,,2432/9,thin",
       "coho,2026,2,hatchery,Cedar,3,52/9,thin",
       "coho,2026,2,unassigned,,,848/9,thin",
       "coho,2026,3,unknown,,,70,not_sampled",
-    ]
+    ])
   })
 }
 
@@ -97,14 +71,12 @@ test "a fully inspected week keeps its own tags when it's pooled" with scenarios
       "H1,7B,coho,2026,36,210102", "H2,7B,coho,2026,36,210102", "H3,7B,coho,2026,36,210102",
       "H4,7B,coho,2026,36,210102", "H5,7B,coho,2026,36,210102",
     ]))
-    expect run_command("r c t") == CommandResult {
-      stdout: table_of([
-        "7B,coho,2026,36,hatchery,Cedar Creek,3,5.00,,20,20,36,37,1000,200,5,5,5,5,5.0000,1.0000,1.0000,0.2000,210102 (5 x 1.0000)",
-        "7B,coho,2026,36,unassigned,,,15.00,,20,20,36,37,1000,200,5,5,,,,,,,",
-        "7B,coho,2026,37,hatchery,Cedar Creek,3,20.00,,980,180,36,37,1000,200,5,5,0,5,5.0000,1.0000,1.0000,0.8000,210102 (5 x 1.0000)",
-        "7B,coho,2026,37,unassigned,,,960.00,,980,180,36,37,1000,200,5,5,,,,,,,",
-      ]),
-    }
+    expect run_command("r c t") == weekly_report([
+      "7B,coho,2026,36,hatchery,Cedar Creek,3,5.00,,20,20,36,37,1000,200,5,5,5,5,5.0000,1.0000,1.0000,0.2000,210102 (5 x 1.0000)",
+      "7B,coho,2026,36,unassigned,,,15.00,,20,20,36,37,1000,200,5,5,,,,,,,",
+      "7B,coho,2026,37,hatchery,Cedar Creek,3,20.00,,980,180,36,37,1000,200,5,5,0,5,5.0000,1.0000,1.0000,0.8000,210102 (5 x 1.0000)",
+      "7B,coho,2026,37,unassigned,,,960.00,,980,180,36,37,1000,200,5,5,,,,,,,",
+    ])
   })
 }
 
@@ -118,17 +90,15 @@ test "each hatchery has its own share of a week, which is printed even if it's 0
       "H1,7B,coho,2026,36,050311", "H2,7B,coho,2026,37,210101", "H3,7B,coho,2026,37,210102",
       "H4,7B,coho,2026,37,unreadable",
     ]))
-    expect run_command("r c t --exact") == CommandResult {
-      stdout: table_of([
-        "7B,coho,2026,36,hatchery,Alder Bay,3,308/15,,600,30,36,37,770,200,4,3,1,1,77/20,4/3,4,1,050311 (1 x 4)",
-        "7B,coho,2026,36,hatchery,Cedar Creek,3,57/5,,600,30,36,37,770,200,4,3,0,2,77/20,4/3,3/2,57/77,210101 (1 x 2) 210102 (1 x 1)",
-        "7B,coho,2026,36,unassigned,,,8521/15,,600,30,36,37,770,200,4,3,,,,,,,",
-        "7B,coho,2026,37,hatchery,Alder Bay,3,0,,170,170,36,37,770,200,4,3,0,1,77/20,4/3,4,0,050311 (1 x 4)",
-        "7B,coho,2026,37,hatchery,Cedar Creek,3,4,,170,170,36,37,770,200,4,3,2,2,77/20,4/3,3/2,20/77,210101 (1 x 2) 210102 (1 x 1)",
-        "7B,coho,2026,37,unassigned,,,166,,170,170,36,37,770,200,4,3,,,,,,,",
-        "7B,coho,2026,38,unknown,,,70,not_sampled,70,0,38,38,70,0,0,0,,,,,,,",
-      ]),
-    }
+    expect run_command("r c t --exact") == weekly_report([
+      "7B,coho,2026,36,hatchery,Alder Bay,3,308/15,,600,30,36,37,770,200,4,3,1,1,77/20,4/3,4,1,050311 (1 x 4)",
+      "7B,coho,2026,36,hatchery,Cedar Creek,3,57/5,,600,30,36,37,770,200,4,3,0,2,77/20,4/3,3/2,57/77,210101 (1 x 2) 210102 (1 x 1)",
+      "7B,coho,2026,36,unassigned,,,8521/15,,600,30,36,37,770,200,4,3,,,,,,,",
+      "7B,coho,2026,37,hatchery,Alder Bay,3,0,,170,170,36,37,770,200,4,3,0,1,77/20,4/3,4,0,050311 (1 x 4)",
+      "7B,coho,2026,37,hatchery,Cedar Creek,3,4,,170,170,36,37,770,200,4,3,2,2,77/20,4/3,3/2,20/77,210101 (1 x 2) 210102 (1 x 1)",
+      "7B,coho,2026,37,unassigned,,,166,,170,170,36,37,770,200,4,3,,,,,,,",
+      "7B,coho,2026,38,unknown,,,70,not_sampled,70,0,38,38,70,0,0,0,,,,,,,",
+    ])
   })
 }
 
@@ -142,15 +112,14 @@ test "--totals adds up the shares of pooled weeks" with scenarios {
       "h1,H1,coho,2026,36,050311", "h2,H1,coho,2026,37,210101", "h3,H1,coho,2026,37,Unreadable",
       "h4,7C,coho,2026,36,210101", "h5,7C,coho,2026,36,UNREADABLE",
     ]))
-    expect run_command("r c t --totals").stdout.lines() == [
-      "species,year,week,result,hatchery,age,fish,notes",
+    expect run_command("r c t --totals") == totals_report([
       "coho,2026,36,hatchery,Alder Bay,3,19.68,",
       "coho,2026,36,hatchery,Cedar Creek,3,22.84,",
       "coho,2026,36,unassigned,,,757.48,",
       "coho,2026,37,hatchery,Alder Bay,3,4.32,",
       "coho,2026,37,hatchery,Cedar Creek,3,5.16,",
       "coho,2026,37,unassigned,,,390.52,",
-    ]
+    ])
   })
 }
 
@@ -165,21 +134,13 @@ fn write_four_releases() {
 
 test "--season sums the exact weekly rows" with scenarios {
   with_tool(() => {
-    expect run_command("r c t --season --exact").stdout.lines()[1..] == [
+    expect run_command("r c t --season --exact") == season_report(:apart, [
       "7,coho,2026,hatchery,Cedar,3,320/9,80/9,2,61120/81,27.47,few_tags,470,90",
       "7,coho,2026,all_ages,Cedar,,320/9,80/9,2,61120/81,27.47,few_tags,470,90",
       "7,coho,2026,unassigned,,,3280/9,820/9,,61120/81,27.47,few_tags,470,90",
       "7,coho,2026,unknown,,,70,,,,,not_sampled,470,90",
-    ]
+    ])
   })
-}
-
-fn summary_of(areas: summary.Areas, rows: [Str]) -> CommandResult {
-  header =
-    "species,year,result,hatchery,age,fish,percent,tags,variance,std_error,notes,caught,sampled"
-  CommandResult {
-    stdout: "{if areas is :apart { "area," } else { "" }}{header}\n{rows.join("\n")}\n",
-  }
 }
 
 test "--season has a block for each area, which --totals adds up" with scenarios {
@@ -199,7 +160,7 @@ test "--season has a block for each area, which --totals adds up" with scenarios
       "H005,7B,chinook,2026,33,210101", "H006,7B,chinook,2026,33,050311",
       "H007,7C,chinook,2026,31,210101",
     ]))
-    expect run_command("r c t --season") == summary_of(:apart, [
+    expect run_command("r c t --season") == season_report(:apart, [
       "7B,chinook,2026,hatchery,Alder Bay,3,16.00,1.14,2,112.00,10.58,few_tags,1550,370",
       "7B,chinook,2026,all_ages,Alder Bay,,16.00,1.14,2,112.00,10.58,few_tags,1550,370",
       "7B,chinook,2026,hatchery,Cedar Creek,4,42.67,3.05,3,657.78,25.65,few_tags,1550,370",
@@ -211,7 +172,7 @@ test "--season has a block for each area, which --totals adds up" with scenarios
       "7C,chinook,2026,unassigned,,,184.00,92.00,,240.00,15.49,few_tags,200,50",
     ])
 
-    expect run_command("r c t --season --totals") == summary_of(:together, [
+    expect run_command("r c t --season --totals") == season_report(:together, [
       "chinook,2026,hatchery,Alder Bay,3,16.00,1.00,2,112.00,10.58,few_tags,1750,420",
       "chinook,2026,all_ages,Alder Bay,,16.00,1.00,2,112.00,10.58,few_tags,1750,420",
       "chinook,2026,hatchery,Cedar Creek,4,58.67,3.67,4,897.78,29.96,few_tags,1750,420",
@@ -232,7 +193,7 @@ test "a pooled tag counts once, with its own release's factor" with scenarios {
       "H1,7B,coho,2026,36,210101", "H2,7B,coho,2026,37,210102", "H3,7B,coho,2026,37,210201",
       "H4,7B,coho,2026,37,unreadable", "H5,7B,coho,2026,38,210101",
     ]))
-    expect run_command("r c t --season --exact") == summary_of(:apart, [
+    expect run_command("r c t --season --exact") == season_report(:apart, [
       "7B,coho,2026,hatchery,Cedar Creek,2,16,16/11,1,240,15.49,few_tags,1100,300",
       "7B,coho,2026,hatchery,Cedar Creek,3,20,20/11,3,1244/9,11.76,few_tags,1100,300",
       "7B,coho,2026,all_ages,Cedar Creek,,36,36/11,4,3404/9,19.45,few_tags,1100,300",
@@ -257,7 +218,7 @@ test "a summary rounds only its sums, and ten tags aren't few" with scenarios {
       "H16,7C,coho,2026,36,210102", "H17,7C,coho,2026,36,210102", "H18,7C,coho,2026,36,210102",
       "H19,7C,coho,2026,36,210102", "H20,8,coho,2026,36,210102",
     ]))
-    expect run_command("r c t --season") == summary_of(:apart, [
+    expect run_command("r c t --season") == season_report(:apart, [
       "7B,coho,2026,hatchery,Alder Bay,3,80.00,26.67,6,986.67,31.41,few_tags,300,90",
       "7B,coho,2026,all_ages,Alder Bay,,80.00,26.67,6,986.67,31.41,few_tags,300,90",
       "7B,coho,2026,hatchery,Cedar Creek,3,10.00,3.33,3,23.33,4.83,few_tags,300,90",
@@ -283,7 +244,7 @@ test "a summary leaves out rows with nothing to sum, and keeps each row's notes"
     write_file("t", recoveries_file([
       "H1,7B,coho,2026,2,unreadable", "H2,10,coho,2026,36,210101", "H3,10,coho,2026,38,050311",
     ]))
-    expect run_command("r c t --season") == summary_of(:apart, [
+    expect run_command("r c t --season") == season_report(:apart, [
       "10,coho,2026,hatchery,Alder Bay,3,8.00,1.33,1,56.00,7.48,thin few_tags,600,100",
       "10,coho,2026,all_ages,Alder Bay,,8.00,1.33,1,56.00,7.48,thin few_tags,600,100",
       "10,coho,2026,hatchery,Cedar Creek,3,20.00,3.33,1,380.00,19.49,thin few_tags,600,100",
@@ -306,7 +267,7 @@ test "a summary adds negative weeks as they are" with scenarios {
     write_file("t", recoveries_file([
       "H1,7B,coho,2026,36,050311", "H2,7B,coho,2026,37,210102", "H3,7C,coho,2026,36,210201",
     ]))
-    expect run_command("r c t --season --totals --exact --min-rate 0") == summary_of(:together, [
+    expect run_command("r c t --season --totals --exact --min-rate 0") == season_report(:together, [
       "coho,2026,hatchery,Alder Bay,3,4,80/3,1,12,3.46,over_catch few_tags,15,6",
       "coho,2026,all_ages,Alder Bay,,4,80/3,1,12,3.46,over_catch few_tags,15,6",
       "coho,2026,hatchery,Cedar Creek,2,3,20,1,6,2.45,few_tags,15,6",
@@ -332,7 +293,7 @@ test "a season with no catch records has only a header" with scenarios {
   with_tool(() => {
     write_file("c", catches_file([]))
     write_file("t", recoveries_file([]))
-    expect run_command("r c t --season").stdout.lines().size == 1
+    expect run_command("r c t --season") == season_report(:apart, [])
   })
 }
 
@@ -350,8 +311,9 @@ test "a week is thin under 20% unless --min-rate says otherwise" with scenarios 
   with_tool(() => {
     write_file("c", catches_file(["7,coho,2026,1,1000,199", "7,coho,2026,3,1000,200"]))
     write_file("t", recoveries_file([]))
-    expect run_command("r c t --totals").stdout.lines()[1..]
-      == ["coho,2026,1,unassigned,,,1000.00,thin", "coho,2026,3,unassigned,,,1000.00,"]
+    expect run_command("r c t --totals") == totals_report([
+      "coho,2026,1,unassigned,,,1000.00,thin", "coho,2026,3,unassigned,,,1000.00,",
+    ])
   })
 }
 
@@ -359,11 +321,11 @@ test "--min-rate 0 pools nothing" with scenarios {
   with_tool(() => {
     write_file("c", catches_file(["7,coho,2026,1,3000,1", "7,coho,2026,2,80,80"]))
     write_file("t", recoveries_file(["a,7,coho,2026,2,A"]))
-    expect run_command("r c t --totals --min-rate 0").stdout.lines()[1..] == [
+    expect run_command("r c t --totals --min-rate 0") == totals_report([
       "coho,2026,1,unassigned,,,3000.00,",
       "coho,2026,2,hatchery,Cedar,3,4.00,",
       "coho,2026,2,unassigned,,,76.00,",
-    ]
+    ])
   })
 }
 
@@ -384,18 +346,16 @@ test "--pool joins weeks that aren't thin" with scenarios {
       "H001,7B,chinook,2026,31,210101", "H002,7B,chinook,2026,32,210101",
       "H003,7B,chinook,2026,32,050311", "H004,7B,chinook,2026,33,050311",
     ]))
-    expect run_command("r c t --pool 31-32") == CommandResult {
-      stdout: table_of([
-        "7B,chinook,2026,31,hatchery,Alder Bay,3,4.80,,300,60,31,32,400,100,3,3,0,1,4.0000,1.0000,2.0000,0.6000,050311 (1 x 2.0000)",
-        "7B,chinook,2026,31,hatchery,Cedar Creek,4,23.20,,300,60,31,32,400,100,3,3,1,2,4.0000,1.0000,4.0000,0.7250,210101 (2 x 4.0000)",
-        "7B,chinook,2026,31,unassigned,,,272.00,,300,60,31,32,400,100,3,3,,,,,,,",
-        "7B,chinook,2026,32,hatchery,Alder Bay,3,3.20,,100,40,31,32,400,100,3,3,1,1,4.0000,1.0000,2.0000,0.4000,050311 (1 x 2.0000)",
-        "7B,chinook,2026,32,hatchery,Cedar Creek,4,8.80,,100,40,31,32,400,100,3,3,1,2,4.0000,1.0000,4.0000,0.2750,210101 (2 x 4.0000)",
-        "7B,chinook,2026,32,unassigned,,,88.00,,100,40,31,32,400,100,3,3,,,,,,,",
-        "7B,chinook,2026,33,hatchery,Alder Bay,3,8.00,,200,50,33,33,200,50,1,1,1,1,4.0000,1.0000,2.0000,1.0000,050311 (1 x 2.0000)",
-        "7B,chinook,2026,33,unassigned,,,192.00,,200,50,33,33,200,50,1,1,,,,,,,",
-      ]),
-    }
+    expect run_command("r c t --pool 31-32") == weekly_report([
+      "7B,chinook,2026,31,hatchery,Alder Bay,3,4.80,,300,60,31,32,400,100,3,3,0,1,4.0000,1.0000,2.0000,0.6000,050311 (1 x 2.0000)",
+      "7B,chinook,2026,31,hatchery,Cedar Creek,4,23.20,,300,60,31,32,400,100,3,3,1,2,4.0000,1.0000,4.0000,0.7250,210101 (2 x 4.0000)",
+      "7B,chinook,2026,31,unassigned,,,272.00,,300,60,31,32,400,100,3,3,,,,,,,",
+      "7B,chinook,2026,32,hatchery,Alder Bay,3,3.20,,100,40,31,32,400,100,3,3,1,1,4.0000,1.0000,2.0000,0.4000,050311 (1 x 2.0000)",
+      "7B,chinook,2026,32,hatchery,Cedar Creek,4,8.80,,100,40,31,32,400,100,3,3,1,2,4.0000,1.0000,4.0000,0.2750,210101 (2 x 4.0000)",
+      "7B,chinook,2026,32,unassigned,,,88.00,,100,40,31,32,400,100,3,3,,,,,,,",
+      "7B,chinook,2026,33,hatchery,Alder Bay,3,8.00,,200,50,33,33,200,50,1,1,1,1,4.0000,1.0000,2.0000,1.0000,050311 (1 x 2.0000)",
+      "7B,chinook,2026,33,unassigned,,,192.00,,200,50,33,33,200,50,1,1,,,,,,,",
+    ])
   })
 }
 
@@ -409,16 +369,14 @@ test "a closed week is in the named pool, with a share of 0" with scenarios {
       "H001,7B,chinook,2026,31,210101", "H002,7B,chinook,2026,33,210101",
       "H003,7B,chinook,2026,33,unreadable",
     ]))
-    expect run_command("r c t --pool 31-33 --exact") == CommandResult {
-      stdout: table_of([
-        "7B,chinook,2026,31,hatchery,Cedar Creek,4,182/5,,400,20,31,33,600,150,3,2,1,2,4,3/2,4,91/120,210101 (2 x 4)",
-        "7B,chinook,2026,31,unassigned,,,1818/5,,400,20,31,33,600,150,3,2,,,,,,,",
-        "7B,chinook,2026,32,hatchery,Cedar Creek,4,0,,0,0,31,33,600,150,3,2,0,2,4,3/2,4,0,210101 (2 x 4)",
-        "7B,chinook,2026,32,unassigned,,,0,,0,0,31,33,600,150,3,2,,,,,,,",
-        "7B,chinook,2026,33,hatchery,Cedar Creek,4,58/5,,200,130,31,33,600,150,3,2,1,2,4,3/2,4,29/120,210101 (2 x 4)",
-        "7B,chinook,2026,33,unassigned,,,942/5,,200,130,31,33,600,150,3,2,,,,,,,",
-      ]),
-    }
+    expect run_command("r c t --pool 31-33 --exact") == weekly_report([
+      "7B,chinook,2026,31,hatchery,Cedar Creek,4,182/5,,400,20,31,33,600,150,3,2,1,2,4,3/2,4,91/120,210101 (2 x 4)",
+      "7B,chinook,2026,31,unassigned,,,1818/5,,400,20,31,33,600,150,3,2,,,,,,,",
+      "7B,chinook,2026,32,hatchery,Cedar Creek,4,0,,0,0,31,33,600,150,3,2,0,2,4,3/2,4,0,210101 (2 x 4)",
+      "7B,chinook,2026,32,unassigned,,,0,,0,0,31,33,600,150,3,2,,,,,,,",
+      "7B,chinook,2026,33,hatchery,Cedar Creek,4,58/5,,200,130,31,33,600,150,3,2,1,2,4,3/2,4,29/120,210101 (2 x 4)",
+      "7B,chinook,2026,33,unassigned,,,942/5,,200,130,31,33,600,150,3,2,,,,,,,",
+    ])
   })
 }
 
@@ -433,20 +391,18 @@ test "a named pool stays thin, and the weeks outside it pool among themselves" w
       "H001,7B,chinook,2026,30,050311", "H002,7B,chinook,2026,31,210101",
       "H003,7B,chinook,2026,33,050311",
     ]))
-    expect run_command("r c t --pool 31-32") == CommandResult {
-      stdout: table_of([
-        "7B,chinook,2026,30,hatchery,Alder Bay,3,2.22,,100,90,30,30,100,90,1,1,1,1,1.1111,1.0000,2.0000,1.0000,050311 (1 x 2.0000)",
-        "7B,chinook,2026,30,unassigned,,,97.78,,100,90,30,30,100,90,1,1,,,,,,,",
-        "7B,chinook,2026,31,hatchery,Cedar Creek,4,22.00,thin,200,20,31,32,400,40,1,1,1,1,10.0000,1.0000,4.0000,0.5500,210101 (1 x 4.0000)",
-        "7B,chinook,2026,31,unassigned,,,178.00,thin,200,20,31,32,400,40,1,1,,,,,,,",
-        "7B,chinook,2026,32,hatchery,Cedar Creek,4,18.00,thin,200,20,31,32,400,40,1,1,0,1,10.0000,1.0000,4.0000,0.4500,210101 (1 x 4.0000)",
-        "7B,chinook,2026,32,unassigned,,,182.00,thin,200,20,31,32,400,40,1,1,,,,,,,",
-        "7B,chinook,2026,33,hatchery,Alder Bay,3,5.60,,100,10,33,34,200,50,1,1,1,1,4.0000,1.0000,2.0000,0.7000,050311 (1 x 2.0000)",
-        "7B,chinook,2026,33,unassigned,,,94.40,,100,10,33,34,200,50,1,1,,,,,,,",
-        "7B,chinook,2026,34,hatchery,Alder Bay,3,2.40,,100,40,33,34,200,50,1,1,0,1,4.0000,1.0000,2.0000,0.3000,050311 (1 x 2.0000)",
-        "7B,chinook,2026,34,unassigned,,,97.60,,100,40,33,34,200,50,1,1,,,,,,,",
-      ]),
-    }
+    expect run_command("r c t --pool 31-32") == weekly_report([
+      "7B,chinook,2026,30,hatchery,Alder Bay,3,2.22,,100,90,30,30,100,90,1,1,1,1,1.1111,1.0000,2.0000,1.0000,050311 (1 x 2.0000)",
+      "7B,chinook,2026,30,unassigned,,,97.78,,100,90,30,30,100,90,1,1,,,,,,,",
+      "7B,chinook,2026,31,hatchery,Cedar Creek,4,22.00,thin,200,20,31,32,400,40,1,1,1,1,10.0000,1.0000,4.0000,0.5500,210101 (1 x 4.0000)",
+      "7B,chinook,2026,31,unassigned,,,178.00,thin,200,20,31,32,400,40,1,1,,,,,,,",
+      "7B,chinook,2026,32,hatchery,Cedar Creek,4,18.00,thin,200,20,31,32,400,40,1,1,0,1,10.0000,1.0000,4.0000,0.4500,210101 (1 x 4.0000)",
+      "7B,chinook,2026,32,unassigned,,,182.00,thin,200,20,31,32,400,40,1,1,,,,,,,",
+      "7B,chinook,2026,33,hatchery,Alder Bay,3,5.60,,100,10,33,34,200,50,1,1,1,1,4.0000,1.0000,2.0000,0.7000,050311 (1 x 2.0000)",
+      "7B,chinook,2026,33,unassigned,,,94.40,,100,10,33,34,200,50,1,1,,,,,,,",
+      "7B,chinook,2026,34,hatchery,Alder Bay,3,2.40,,100,40,33,34,200,50,1,1,0,1,4.0000,1.0000,2.0000,0.3000,050311 (1 x 2.0000)",
+      "7B,chinook,2026,34,unassigned,,,97.60,,100,40,33,34,200,50,1,1,,,,,,,",
+    ])
   })
 }
 
@@ -461,18 +417,16 @@ test "each area pools the named weeks that it has, and no thin week joins them" 
       "H001,7B,chinook,2026,30,210101", "H002,7B,chinook,2026,31,050311",
       "H003,7C,chinook,2026,32,050311",
     ]))
-    expect run_command("r c t --pool 31-33") == CommandResult {
-      stdout: table_of([
-        "7B,chinook,2026,30,hatchery,Cedar Creek,4,80.00,thin,100,5,30,30,100,5,1,1,1,1,20.0000,1.0000,4.0000,1.0000,210101 (1 x 4.0000)",
-        "7B,chinook,2026,30,unassigned,,,20.00,thin,100,5,30,30,100,5,1,1,,,,,,,",
-        "7B,chinook,2026,31,hatchery,Alder Bay,3,2.50,,100,80,31,31,100,80,1,1,1,1,1.2500,1.0000,2.0000,1.0000,050311 (1 x 2.0000)",
-        "7B,chinook,2026,31,unassigned,,,97.50,,100,80,31,31,100,80,1,1,,,,,,,",
-        "7C,chinook,2026,32,hatchery,Alder Bay,3,3.00,,100,50,32,33,400,100,1,1,1,1,4.0000,1.0000,2.0000,0.3750,050311 (1 x 2.0000)",
-        "7C,chinook,2026,32,unassigned,,,97.00,,100,50,32,33,400,100,1,1,,,,,,,",
-        "7C,chinook,2026,33,hatchery,Alder Bay,3,5.00,,300,50,32,33,400,100,1,1,0,1,4.0000,1.0000,2.0000,0.6250,050311 (1 x 2.0000)",
-        "7C,chinook,2026,33,unassigned,,,295.00,,300,50,32,33,400,100,1,1,,,,,,,",
-      ]),
-    }
+    expect run_command("r c t --pool 31-33") == weekly_report([
+      "7B,chinook,2026,30,hatchery,Cedar Creek,4,80.00,thin,100,5,30,30,100,5,1,1,1,1,20.0000,1.0000,4.0000,1.0000,210101 (1 x 4.0000)",
+      "7B,chinook,2026,30,unassigned,,,20.00,thin,100,5,30,30,100,5,1,1,,,,,,,",
+      "7B,chinook,2026,31,hatchery,Alder Bay,3,2.50,,100,80,31,31,100,80,1,1,1,1,1.2500,1.0000,2.0000,1.0000,050311 (1 x 2.0000)",
+      "7B,chinook,2026,31,unassigned,,,97.50,,100,80,31,31,100,80,1,1,,,,,,,",
+      "7C,chinook,2026,32,hatchery,Alder Bay,3,3.00,,100,50,32,33,400,100,1,1,1,1,4.0000,1.0000,2.0000,0.3750,050311 (1 x 2.0000)",
+      "7C,chinook,2026,32,unassigned,,,97.00,,100,50,32,33,400,100,1,1,,,,,,,",
+      "7C,chinook,2026,33,hatchery,Alder Bay,3,5.00,,300,50,32,33,400,100,1,1,0,1,4.0000,1.0000,2.0000,0.6250,050311 (1 x 2.0000)",
+      "7C,chinook,2026,33,unassigned,,,295.00,,300,50,32,33,400,100,1,1,,,,,,,",
+    ])
   })
 }
 
@@ -488,7 +442,7 @@ test "--pool works with --min-rate 0, --season and --totals" with scenarios {
       "H003,7B,chinook,2026,33,050311", "H004,7C,chinook,2026,31,210101",
     ]))
     expect run_command("r c t --pool 31-33 --min-rate 0 --season --totals")
-      == summary_of(:together, [
+      == season_report(:together, [
         "chinook,2026,hatchery,Alder Bay,3,8.00,1.00,1,56.00,7.48,few_tags,800,200",
         "chinook,2026,all_ages,Alder Bay,,8.00,1.00,1,56.00,7.48,few_tags,800,200",
         "chinook,2026,hatchery,Cedar Creek,4,48.00,6.00,3,720.00,26.83,few_tags,800,200",
@@ -517,14 +471,15 @@ fn write_two_tags(catches: [Text]) {
 test "a missing week that splits the range gets a warning, at the week after it" with scenarios {
   with_tool(() => {
     write_two_tags(["7,coho,2026,31,1000,300", "7,coho,2026,33,1000,900"])
-    expect run_command("r c t --pool 31-33 --season") == CommandResult {
-      ..summary_of(:apart, [
+    expect run_command("r c t --pool 31-33 --season") == season_report(
+      :apart,
+      [
         "7,coho,2026,hatchery,Cedar Creek,3,26.67,1.33,2,328.89,18.14,few_tags,2000,1200",
         "7,coho,2026,all_ages,Cedar Creek,,26.67,1.33,2,328.89,18.14,few_tags,2000,1200",
         "7,coho,2026,unassigned,,,1973.33,98.67,,328.89,18.14,few_tags,2000,1200",
-      ]),
+      ],
       stderr: "c:3: warning: --pool 31-33 is split for coho in area 7 in 2026: week 32 is missing\n",
-    }
+    )
   })
 }
 
@@ -534,15 +489,16 @@ test "a range that is split twice gets one warning, for the earlier week" with s
       "7,coho,2026,31,1000,300", "7,coho,2026,33,1000,900", "7,coho,2026,32,1,0",
       "7,coho,2026,35,100,50",
     ])
-    expect run_command("r c t --pool 30-35 --totals") == CommandResult {
-      stdout: "species,year,week,result,hatchery,age,fish,notes\n"
-        + "coho,2026,31,hatchery,Cedar Creek,3,26.67,\n"
-        + "coho,2026,31,unassigned,,,973.33,\n"
-        + "coho,2026,32,unknown,,,1.00,not_sampled\n"
-        + "coho,2026,33,unassigned,,,1000.00,\n"
-        + "coho,2026,35,unassigned,,,100.00,\n",
+    expect run_command("r c t --pool 30-35 --totals") == totals_report(
+      [
+        "coho,2026,31,hatchery,Cedar Creek,3,26.67,",
+        "coho,2026,31,unassigned,,,973.33,",
+        "coho,2026,32,unknown,,,1.00,not_sampled",
+        "coho,2026,33,unassigned,,,1000.00,",
+        "coho,2026,35,unassigned,,,100.00,",
+      ],
       stderr: "c:4: warning: --pool 30-35 is split for coho in area 7 in 2026: week 32 was not sampled\n",
-    }
+    )
   })
 }
 
@@ -704,7 +660,7 @@ test "the help describes --pool" with scenarios {
 test "a thin week with no tags marks the hatchery whose percent it lowers" with scenarios {
   with_tool(() => {
     write_two_tags(["7,coho,2026,31,1000,250", "7,coho,2026,33,9000,1"])
-    expect run_command("r c t --season") == summary_of(:apart, [
+    expect run_command("r c t --season") == season_report(:apart, [
       "7,coho,2026,hatchery,Cedar Creek,3,32.00,0.32,2,480.00,21.91,thin few_tags,10000,251",
       "7,coho,2026,all_ages,Cedar Creek,,32.00,0.32,2,480.00,21.91,thin few_tags,10000,251",
       "7,coho,2026,unassigned,,,9968.00,99.68,,480.00,21.91,thin few_tags,10000,251",
@@ -730,7 +686,7 @@ test "a thin week marks only its own block, and only unknown if its catch is" wi
       "H1,7,coho,2026,31,A", "H2,7,coho,2026,31,A", "H3,7,coho,2026,33,unreadable",
       "H4,8,coho,2026,31,B",
     ]))
-    expect run_command("r c t --season") == summary_of(:apart, [
+    expect run_command("r c t --season") == season_report(:apart, [
       "7,coho,2026,hatchery,Cedar Creek,3,32.00,3.20,2,480.00,21.91,few_tags,1500,260",
       "7,coho,2026,all_ages,Cedar Creek,,32.00,3.20,2,480.00,21.91,few_tags,1500,260",
       "7,coho,2026,unassigned,,,968.00,96.80,,480.00,21.91,few_tags,1500,260",
@@ -751,7 +707,7 @@ test "with --totals, one area's thin week marks every area's hatcheries" with sc
     write_file("t", recoveries_file([
       "H1,7,coho,2026,31,A", "H2,7,coho,2026,31,A", "H3,8,coho,2026,31,B",
     ]))
-    expect run_command("r c t --season --totals --exact") == summary_of(:together, [
+    expect run_command("r c t --season --totals --exact") == season_report(:together, [
       "coho,2026,hatchery,Alder Bay,2,4,1/5,1,12,3.46,thin few_tags,2000,456",
       "coho,2026,all_ages,Alder Bay,,4,1/5,1,12,3.46,thin few_tags,2000,456",
       "coho,2026,hatchery,Cedar Creek,3,32,8/5,2,480,21.91,thin few_tags,2000,456",
@@ -765,14 +721,12 @@ test "doubtful weeks have notes" with scenarios {
   with_tool(() => {
     write_file("c", catches_file(["7,coho,2026,1,100,1", "8,coho,2026,1,10,5"]))
     write_file("t", recoveries_file(["a,7,coho,2026,1,A", "b,8,coho,2026,1,unreadable"]))
-    expect run_command("r c t") == CommandResult {
-      stdout: table_of([
-        "7,coho,2026,1,hatchery,Cedar,3,400.00,thin over_catch,100,1,1,1,100,1,1,1,1,1,100.0000,1.0000,4.0000,1.0000,A (1 x 4.0000)",
-        // The CSV writer quotes a row that has a minus sign.
-        `"7","coho","2026","1","unassigned","","","-300.00","thin over_catch","100","1","1","1","100","1","1","1","","","","","","",""`,
-        "8,coho,2026,1,unknown,,,10.00,no_tag_read,10,5,1,1,10,5,1,0,,,,,,,",
-      ]),
-    }
+    expect run_command("r c t") == weekly_report([
+      "7,coho,2026,1,hatchery,Cedar,3,400.00,thin over_catch,100,1,1,1,100,1,1,1,1,1,100.0000,1.0000,4.0000,1.0000,A (1 x 4.0000)",
+      // The CSV writer quotes a row that has a minus sign.
+      `"7","coho","2026","1","unassigned","","","-300.00","thin over_catch","100","1","1","1","100","1","1","1","","","","","","",""`,
+      "8,coho,2026,1,unknown,,,10.00,no_tag_read,10,5,1,1,10,5,1,0,,,,,,,",
+    ])
   })
 }
 
@@ -807,14 +761,15 @@ test "two fish with a placeholder id count once, and aren't called a repeat" wit
     write_two_tags(["7,coho,2026,31,1000,250"])
     header = "recovery_id,area,species,year,week,tag_code,length"
     write_file("t", "{header}\nNA,7,coho,2026,31,A,61\nNA,7,coho,2026,31,A,70\n")
-    expect run_command("r c t --season --totals") == CommandResult {
-      ..summary_of(:together, [
+    expect run_command("r c t --season --totals") == season_report(
+      :together,
+      [
         "coho,2026,hatchery,Cedar Creek,3,16.00,1.60,1,240.00,15.49,few_tags,1000,250",
         "coho,2026,all_ages,Cedar Creek,,16.00,1.60,1,240.00,15.49,few_tags,1000,250",
         "coho,2026,unassigned,,,984.00,98.40,,240.00,15.49,few_tags,1000,250",
-      ]),
+      ],
       stderr: "t:3: warning: recovery NA differs from line 2 and may be another fish, but counts once\n",
-    }
+    )
   })
 }
 
@@ -897,12 +852,10 @@ test "a mistyped brood year gets a warning, at its release's line" with scenario
   with_tool(() => {
     write_two_tags(["7,coho,2026,31,1000,250"])
     write_file("r", releases_file(["A,Cedar Creek,coho,2003,100,300"]))
-    expect run_command("r c t --totals") == CommandResult {
-      stdout: "species,year,week,result,hatchery,age,fish,notes\n"
-        + "coho,2026,31,hatchery,Cedar Creek,23,32.00,\n"
-        + "coho,2026,31,unassigned,,,968.00,\n",
+    expect run_command("r c t --totals") == totals_report(
+      ["coho,2026,31,hatchery,Cedar Creek,23,32.00,", "coho,2026,31,unassigned,,,968.00,"],
       stderr: "r:2: warning: tag code A gives an unlikely age, 23\n",
-    }
+    )
   })
 }
 
