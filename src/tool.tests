@@ -1,11 +1,13 @@
 // Runs the real main on a simulated machine for other modules' tests, and writes out the reports
 // that they expect.
-import server/scenarios { CommandResult }
+import server/scenarios { CommandResult, write_file }
 import ./main
 import ./samples { catches_file, recoveries_file, releases_file }
 import ./summary { Areas }
 
-// Runs a test's commands on a machine that has a small season in the files r, c and t.
+// Runs a test's commands on a machine that has a small season in the files r, c and t. A test
+// whose figures or messages depend on the records writes its own, so that they can be checked
+// there.
 pub fn with_tool(scene: fn()) {
   releases = releases_file(["A,Cedar,coho,2023,100,300", "B,Cedar,coho,2023,300,100"])
   catches = catches_file(["7,coho,2026,1,300,10", "7,coho,2026,2,100,80", "7,coho,2026,3,70,0"])
@@ -18,6 +20,10 @@ pub fn with_tool(scene: fn()) {
     scene,
   )
 }
+
+pub fn write_releases(rows: [Text]) { write_file("r", releases_file(rows)) }
+pub fn write_catches(rows: [Text]) { write_file("c", catches_file(rows)) }
+pub fn write_recoveries(rows: [Text]) { write_file("t", recoveries_file(rows)) }
 
 // Each of these is a run that succeeds, and prints the rows under that report's header.
 pub fn weekly_report(rows: [Str], stderr: Str = "") -> CommandResult {
