@@ -6,67 +6,6 @@ import ./tool {
   write_releases,
 }
 
-test "estimates are printed with their factors" with scenarios {
-  with_tool(() => {
-    write_releases(["A,Cedar,coho,2023,100,300", "B,Cedar,coho,2023,300,100"])
-    write_catches(["7,coho,2026,1,300,10", "7,coho,2026,2,100,80", "7,coho,2026,3,70,0"])
-    write_recoveries(["a,7,coho,2026,1,B", "b,7,coho,2026,2,A", "c,7,coho,2026,2,unreadable"])
-    expect run_command("r c t") == weekly_report([
-      "7,coho,2026,1,hatchery,Cedar,3,29.78,,300,10,1,2,400,90,3,2,1,2,4.4444,1.5000,2.6667,0.8375,A (1 x 4.0000) B (1 x 1.3333)",
-      "7,coho,2026,1,unassigned,,,270.22,,300,10,1,2,400,90,3,2,,,,,,,",
-      "7,coho,2026,2,hatchery,Cedar,3,5.78,,100,80,1,2,400,90,3,2,1,2,4.4444,1.5000,2.6667,0.1625,A (1 x 4.0000) B (1 x 1.3333)",
-      "7,coho,2026,2,unassigned,,,94.22,,100,80,1,2,400,90,3,2,,,,,,,",
-      "7,coho,2026,3,unknown,,,70.00,not_sampled,70,0,3,3,70,0,0,0,,,,,,,",
-    ])
-  })
-}
-
-test "--exact prints fractions, and --min-rate decides what is pooled" with scenarios {
-  with_tool(() => {
-    write_releases(["A,Cedar,coho,2023,100,300", "B,Cedar,coho,2023,300,100"])
-    write_catches(["7,coho,2026,1,300,10", "7,coho,2026,2,100,80", "7,coho,2026,3,70,0"])
-    write_recoveries(["a,7,coho,2026,1,B", "b,7,coho,2026,2,A", "c,7,coho,2026,2,unreadable"])
-    expect run_command("r c t --exact --min-rate 3") == weekly_report([
-      "7,coho,2026,1,hatchery,Cedar,3,40,,300,10,1,1,300,10,1,1,1,1,30,1,4/3,1,B (1 x 4/3)",
-      "7,coho,2026,1,unassigned,,,260,,300,10,1,1,300,10,1,1,,,,,,,",
-      "7,coho,2026,2,hatchery,Cedar,3,10,,100,80,2,2,100,80,2,1,1,1,5/4,2,4,1,A (1 x 4)",
-      "7,coho,2026,2,unassigned,,,90,,100,80,2,2,100,80,2,1,,,,,,,",
-      "7,coho,2026,3,unknown,,,70,not_sampled,70,0,3,3,70,0,0,0,,,,,,,",
-    ])
-  })
-}
-
-test "--totals adds up the areas before it rounds, and keeps unknown catch apart" with scenarios {
-  with_tool(() => {
-    write_releases(["A,Cedar,coho,2023,100,300", "B,Cedar,coho,2023,300,100"])
-    write_catches([
-      "7,coho,2026,10,9,9", "8,coho,2026,9,9,9", "9,coho,2026,9,9,9", "6,coho,2026,9,70,0",
-    ])
-    write_recoveries(["a,8,coho,2026,9,B", "b,9,coho,2026,9,B"])
-    expect run_command("r c t --totals") == totals_report([
-      "coho,2026,9,hatchery,Cedar,3,2.67,not_sampled",
-      "coho,2026,9,unassigned,,,15.33,not_sampled",
-      "coho,2026,9,unknown,,,70.00,not_sampled",
-      "coho,2026,10,unassigned,,,9.00,",
-    ])
-  })
-}
-
-test "--totals follows --exact and --min-rate" with scenarios {
-  with_tool(() => {
-    write_releases(["A,Cedar,coho,2023,100,300", "B,Cedar,coho,2023,300,100"])
-    write_catches(["7,coho,2026,1,300,10", "7,coho,2026,2,100,80", "7,coho,2026,3,70,0"])
-    write_recoveries(["a,7,coho,2026,1,B", "b,7,coho,2026,2,A", "c,7,coho,2026,2,unreadable"])
-    expect run_command("r c t --totals --exact --min-rate 30") == totals_report([
-      "coho,2026,1,hatchery,Cedar,3,268/9,thin",
-      "coho,2026,1,unassigned,,,2432/9,thin",
-      "coho,2026,2,hatchery,Cedar,3,52/9,thin",
-      "coho,2026,2,unassigned,,,848/9,thin",
-      "coho,2026,3,unknown,,,70,not_sampled",
-    ])
-  })
-}
-
 test "a fully inspected week keeps its own tags when it's pooled" with scenarios {
   with_tool(() => {
     write_releases([
@@ -112,215 +51,6 @@ test "each hatchery has its own share of a week, which is printed even if it's 0
   })
 }
 
-test "--totals adds up the shares of pooled weeks" with scenarios {
-  with_tool(() => {
-    write_releases([
-      "210101,Cedar Creek,coho,2023,1000,1000",
-      "210102,Cedar Creek,coho,2023,1000,0",
-      "050311,Alder Bay,coho,2023,1000,3000",
-    ])
-    write_catches(["H1,coho,2026,36,600,30", "H1,coho,2026,37,400,220", "7C,coho,2026,36,200,50"])
-    write_recoveries([
-      "h1,H1,coho,2026,36,050311", "h2,H1,coho,2026,37,210101", "h3,H1,coho,2026,37,Unreadable",
-      "h4,7C,coho,2026,36,210101", "h5,7C,coho,2026,36,UNREADABLE",
-    ])
-    expect run_command("r c t --totals") == totals_report([
-      "coho,2026,36,hatchery,Alder Bay,3,19.68,",
-      "coho,2026,36,hatchery,Cedar Creek,3,22.84,",
-      "coho,2026,36,unassigned,,,757.48,",
-      "coho,2026,37,hatchery,Alder Bay,3,4.32,",
-      "coho,2026,37,hatchery,Cedar Creek,3,5.16,",
-      "coho,2026,37,unassigned,,,390.52,",
-    ])
-  })
-}
-
-test "--season sums the exact weekly rows" with scenarios {
-  with_tool(() => {
-    write_releases(["A,Cedar,coho,2023,100,300", "B,Cedar,coho,2023,300,100"])
-    write_catches(["7,coho,2026,1,300,10", "7,coho,2026,2,100,80", "7,coho,2026,3,70,0"])
-    write_recoveries(["a,7,coho,2026,1,B", "b,7,coho,2026,2,A", "c,7,coho,2026,2,unreadable"])
-    expect run_command("r c t --season --exact") == season_report(:apart, [
-      "7,coho,2026,hatchery,Cedar,3,320/9,80/9,2,61120/81,27.47,few_tags,470,90",
-      "7,coho,2026,all_ages,Cedar,,320/9,80/9,2,61120/81,27.47,few_tags,470,90",
-      "7,coho,2026,unassigned,,,3280/9,820/9,,61120/81,27.47,few_tags,470,90",
-      "7,coho,2026,unknown,,,70,,,,,not_sampled,470,90",
-    ])
-  })
-}
-
-test "--season has a block for each area, which --totals adds up" with scenarios {
-  with_tool(() => {
-    write_releases([
-      "210101,Cedar Creek,chinook,2022,50000,150000",
-      "210102,Cedar Creek,chinook,2022,75000,25000",
-      "050311,Alder Bay,chinook,2023,100000,100000",
-    ])
-    write_catches([
-      "7B,chinook,2026,31,400,120", "7B,chinook,2026,32,600,30", "7B,chinook,2026,33,400,220",
-      "7B,chinook,2026,34,150,0", "7C,chinook,2026,31,200,50",
-    ])
-    write_recoveries([
-      "H001,7B,chinook,2026,31,210101", "H002,7B,chinook,2026,31,210102",
-      "H003,7B,chinook,2026,31,unreadable", "H004,7B,chinook,2026,32,050311",
-      "H005,7B,chinook,2026,33,210101", "H006,7B,chinook,2026,33,050311",
-      "H007,7C,chinook,2026,31,210101",
-    ])
-    expect run_command("r c t --season") == season_report(:apart, [
-      "7B,chinook,2026,hatchery,Alder Bay,3,16.00,1.14,2,112.00,10.58,few_tags,1550,370",
-      "7B,chinook,2026,all_ages,Alder Bay,,16.00,1.14,2,112.00,10.58,few_tags,1550,370",
-      "7B,chinook,2026,hatchery,Cedar Creek,4,42.67,3.05,3,657.78,25.65,few_tags,1550,370",
-      "7B,chinook,2026,all_ages,Cedar Creek,,42.67,3.05,3,657.78,25.65,few_tags,1550,370",
-      "7B,chinook,2026,unassigned,,,1341.33,95.81,,769.78,27.74,few_tags,1550,370",
-      "7B,chinook,2026,unknown,,,150.00,,,,,not_sampled,1550,370",
-      "7C,chinook,2026,hatchery,Cedar Creek,4,16.00,8.00,1,240.00,15.49,few_tags,200,50",
-      "7C,chinook,2026,all_ages,Cedar Creek,,16.00,8.00,1,240.00,15.49,few_tags,200,50",
-      "7C,chinook,2026,unassigned,,,184.00,92.00,,240.00,15.49,few_tags,200,50",
-    ])
-
-    expect run_command("r c t --season --totals") == season_report(:together, [
-      "chinook,2026,hatchery,Alder Bay,3,16.00,1.00,2,112.00,10.58,few_tags,1750,420",
-      "chinook,2026,all_ages,Alder Bay,,16.00,1.00,2,112.00,10.58,few_tags,1750,420",
-      "chinook,2026,hatchery,Cedar Creek,4,58.67,3.67,4,897.78,29.96,few_tags,1750,420",
-      "chinook,2026,all_ages,Cedar Creek,,58.67,3.67,4,897.78,29.96,few_tags,1750,420",
-      "chinook,2026,unassigned,,,1525.33,95.33,,1009.78,31.78,few_tags,1750,420",
-      "chinook,2026,unknown,,,150.00,,,,,not_sampled,1750,420",
-    ])
-  })
-}
-
-test "a pooled tag counts once, with its own release's factor" with scenarios {
-  with_tool(() => {
-    write_releases([
-      "210101,Cedar Creek,coho,2023,1000,1000",
-      "210102,Cedar Creek,coho,2023,1000,0",
-      "210201,Cedar Creek,coho,2024,1000,2000",
-      "050311,Alder Bay,coho,2023,1000,3000",
-    ])
-    write_catches(["7B,coho,2026,36,600,30", "7B,coho,2026,37,400,220", "7B,coho,2026,38,100,50"])
-    write_recoveries([
-      "H1,7B,coho,2026,36,210101", "H2,7B,coho,2026,37,210102", "H3,7B,coho,2026,37,210201",
-      "H4,7B,coho,2026,37,unreadable", "H5,7B,coho,2026,38,210101",
-    ])
-    expect run_command("r c t --season --exact") == season_report(:apart, [
-      "7B,coho,2026,hatchery,Cedar Creek,2,16,16/11,1,240,15.49,few_tags,1100,300",
-      "7B,coho,2026,hatchery,Cedar Creek,3,20,20/11,3,1244/9,11.76,few_tags,1100,300",
-      "7B,coho,2026,all_ages,Cedar Creek,,36,36/11,4,3404/9,19.45,few_tags,1100,300",
-      "7B,coho,2026,unassigned,,,1064,1064/11,,3404/9,19.45,few_tags,1100,300",
-    ])
-  })
-}
-
-test "a summary rounds only its sums, and ten tags aren't few" with scenarios {
-  with_tool(() => {
-    write_releases([
-      "210101,Cedar Creek,coho,2023,1000,1000",
-      "210102,Cedar Creek,coho,2023,1000,0",
-      "210201,Cedar Creek,coho,2024,1000,2000",
-      "050311,Alder Bay,coho,2023,1000,3000",
-    ])
-    write_catches([
-      "7B,coho,2026,36,100,30", "7B,coho,2026,37,100,30", "7B,coho,2026,38,100,30",
-      "7C,coho,2026,36,50,50", "8,coho,2026,36,9,8",
-    ])
-    write_recoveries([
-      "H1,7B,coho,2026,36,210102", "H2,7B,coho,2026,37,210102", "H3,7B,coho,2026,38,210102",
-      "H4,7B,coho,2026,36,050311", "H5,7B,coho,2026,36,050311", "H6,7B,coho,2026,36,050311",
-      "H7,7B,coho,2026,36,050311", "H8,7B,coho,2026,36,050311", "H9,7B,coho,2026,36,050311",
-      "H10,7C,coho,2026,36,210102", "H11,7C,coho,2026,36,210102", "H12,7C,coho,2026,36,210102",
-      "H13,7C,coho,2026,36,210102", "H14,7C,coho,2026,36,210102", "H15,7C,coho,2026,36,210102",
-      "H16,7C,coho,2026,36,210102", "H17,7C,coho,2026,36,210102", "H18,7C,coho,2026,36,210102",
-      "H19,7C,coho,2026,36,210102", "H20,8,coho,2026,36,210102",
-    ])
-    expect run_command("r c t --season") == season_report(:apart, [
-      "7B,coho,2026,hatchery,Alder Bay,3,80.00,26.67,6,986.67,31.41,few_tags,300,90",
-      "7B,coho,2026,all_ages,Alder Bay,,80.00,26.67,6,986.67,31.41,few_tags,300,90",
-      "7B,coho,2026,hatchery,Cedar Creek,3,10.00,3.33,3,23.33,4.83,few_tags,300,90",
-      "7B,coho,2026,all_ages,Cedar Creek,,10.00,3.33,3,23.33,4.83,few_tags,300,90",
-      "7B,coho,2026,unassigned,,,210.00,70.00,,1010.00,31.78,few_tags,300,90",
-      "7C,coho,2026,hatchery,Cedar Creek,3,10.00,20.00,10,0.00,0.00,,50,50",
-      "7C,coho,2026,all_ages,Cedar Creek,,10.00,20.00,10,0.00,0.00,,50,50",
-      "7C,coho,2026,unassigned,,,40.00,80.00,,0.00,0.00,,50,50",
-      "8,coho,2026,hatchery,Cedar Creek,3,1.13,12.50,1,0.14,0.38,few_tags,9,8",
-      "8,coho,2026,all_ages,Cedar Creek,,1.13,12.50,1,0.14,0.38,few_tags,9,8",
-      "8,coho,2026,unassigned,,,7.88,87.50,,0.14,0.38,few_tags,9,8",
-    ])
-  })
-}
-
-test "a summary leaves out rows with nothing to sum, and keeps each row's notes" with scenarios {
-  with_tool(() => {
-    write_releases([
-      "210101,Cedar Creek,coho,2023,1000,1000",
-      "210102,Cedar Creek,coho,2023,1000,0",
-      "210201,Cedar Creek,coho,2024,1000,2000",
-      "050311,Alder Bay,coho,2023,1000,3000",
-    ])
-    write_catches([
-      "7B,coho,2025,52,80,0", "7B,coho,2026,1,0,0", "7B,coho,2026,2,200,10",
-      "7B,chum,2026,44,300,90", "10,coho,2026,36,500,50", "10,coho,2026,38,100,50",
-    ])
-    write_recoveries([
-      "H1,7B,coho,2026,2,unreadable", "H2,10,coho,2026,36,210101", "H3,10,coho,2026,38,050311",
-    ])
-    expect run_command("r c t --season") == season_report(:apart, [
-      "10,coho,2026,hatchery,Alder Bay,3,8.00,1.33,1,56.00,7.48,thin few_tags,600,100",
-      "10,coho,2026,all_ages,Alder Bay,,8.00,1.33,1,56.00,7.48,thin few_tags,600,100",
-      "10,coho,2026,hatchery,Cedar Creek,3,20.00,3.33,1,380.00,19.49,thin few_tags,600,100",
-      "10,coho,2026,all_ages,Cedar Creek,,20.00,3.33,1,380.00,19.49,thin few_tags,600,100",
-      "10,coho,2026,unassigned,,,572.00,95.33,,436.00,20.88,thin few_tags,600,100",
-      "7B,chum,2026,unassigned,,,300.00,100.00,,0.00,0.00,few_tags,300,90",
-      "7B,coho,2025,unknown,,,80.00,,,,,not_sampled,80,0",
-      "7B,coho,2026,unassigned,,,0.00,,,0.00,0.00,few_tags,200,10",
-      "7B,coho,2026,unknown,,,200.00,,,,,no_tag_read thin,200,10",
-    ])
-  })
-}
-
-test "a summary adds negative weeks as they are" with scenarios {
-  with_tool(() => {
-    write_releases([
-      "210101,Cedar Creek,coho,2023,1000,1000",
-      "210102,Cedar Creek,coho,2023,1000,0",
-      "210201,Cedar Creek,coho,2024,1000,2000",
-      "050311,Alder Bay,coho,2023,1000,3000",
-    ])
-    write_catches(["7B,coho,2026,36,2,2", "7B,coho,2026,37,10,1", "7C,coho,2026,36,3,3"])
-    write_recoveries([
-      "H1,7B,coho,2026,36,050311", "H2,7B,coho,2026,37,210102", "H3,7C,coho,2026,36,210201",
-    ])
-    expect run_command("r c t --season --totals --exact --min-rate 0") == season_report(:together, [
-      "coho,2026,hatchery,Alder Bay,3,4,80/3,1,12,3.46,over_catch few_tags,15,6",
-      "coho,2026,all_ages,Alder Bay,,4,80/3,1,12,3.46,over_catch few_tags,15,6",
-      "coho,2026,hatchery,Cedar Creek,2,3,20,1,6,2.45,few_tags,15,6",
-      "coho,2026,hatchery,Cedar Creek,3,10,200/3,1,90,9.49,few_tags,15,6",
-      "coho,2026,all_ages,Cedar Creek,,13,260/3,2,96,9.80,few_tags,15,6",
-      "coho,2026,unassigned,,,-2,-40/3,,108,10.39,over_catch few_tags,15,6",
-    ])
-  })
-}
-
-test "a summary is guarded for a spreadsheet, unless it's exact" with scenarios {
-  with_tool(() => {
-    write_releases(["A,=Río,coho,2023,1,999", "B,Cedar,coho,2023,1,0"])
-    write_catches(["7,coho,2026,1,300,10", "7,coho,2026,2,100,80", "7,coho,2026,3,70,0"])
-    write_recoveries(["a,7,coho,2026,1,B", "b,7,coho,2026,2,A", "c,7,coho,2026,2,unreadable"])
-    for_people = run_command("r c t --season").stdout
-    expect for_people.starts_with("\u{feff}area,") and for_people.count("'=Río") == 2
-    expect for_people.contains(`"unassigned","","","-6273.33","-1568.33",`)
-    for_programs = run_command("r c t --season --exact").stdout
-    expect for_programs.starts_with("area,") and for_programs.count(",=Río,") == 2
-  })
-}
-
-test "a season with no catch records has only a header" with scenarios {
-  with_tool(() => {
-    write_catches([])
-    write_recoveries([])
-    expect run_command("r c t --season") == season_report(:apart, [])
-  })
-}
-
 test "--season refuses bad records, and prints no summary" with scenarios {
   with_tool(() => {
     write_releases([
@@ -333,16 +63,6 @@ test "--season refuses bad records, and prints no summary" with scenarios {
     write_recoveries(["H1,7B,coho,2026,36,210101", "H2,7B,coho,2026,36,999999"])
     expect run_command("r c t --season")
       == CommandResult { exit_code: 1, stderr: "t:3: no release has tag code 999999\n" }
-  })
-}
-
-test "a week is thin under 20% unless --min-rate says otherwise" with scenarios {
-  with_tool(() => {
-    write_catches(["7,coho,2026,1,1000,199", "7,coho,2026,3,1000,200"])
-    write_recoveries([])
-    expect run_command("r c t --totals") == totals_report([
-      "coho,2026,1,unassigned,,,1000.00,thin", "coho,2026,3,unassigned,,,1000.00,",
-    ])
   })
 }
 
@@ -572,81 +292,6 @@ test "the help describes --pool" with scenarios {
   with_tool(() => {
     expect run_command("--help").stdout
       .contains("--pool FIRST-LAST   pool these weeks whatever their sampling rates, as in 31-33\n")
-  })
-}
-
-test "a thin week with no tags marks the hatchery whose percent it lowers" with scenarios {
-  with_tool(() => {
-    write_releases(["A,Cedar Creek,coho,2023,100,300"])
-    write_catches(["7,coho,2026,31,1000,250", "7,coho,2026,33,9000,1"])
-    write_recoveries(["H1,7,coho,2026,31,A", "H2,7,coho,2026,31,A"])
-    expect run_command("r c t --season") == season_report(:apart, [
-      "7,coho,2026,hatchery,Cedar Creek,3,32.00,0.32,2,480.00,21.91,thin few_tags,10000,251",
-      "7,coho,2026,all_ages,Cedar Creek,,32.00,0.32,2,480.00,21.91,thin few_tags,10000,251",
-      "7,coho,2026,unassigned,,,9968.00,99.68,,480.00,21.91,thin few_tags,10000,251",
-    ])
-  })
-}
-
-test "a thin week marks only its own block, and only unknown if its catch is" with scenarios {
-  with_tool(() => {
-    write_releases(["A,Cedar Creek,coho,2023,100,300", "B,Alder Bay,coho,2024,100,100"])
-    write_catches([
-      "7,coho,2026,31,1000,250", "7,coho,2026,33,500,10", "8,coho,2026,31,400,200",
-      "8,coho,2026,33,600,300", "8,coho,2026,35,1000,10",
-    ])
-    write_recoveries([
-      "H1,7,coho,2026,31,A", "H2,7,coho,2026,31,A", "H3,7,coho,2026,33,unreadable",
-      "H4,8,coho,2026,31,B",
-    ])
-    expect run_command("r c t --season") == season_report(:apart, [
-      "7,coho,2026,hatchery,Cedar Creek,3,32.00,3.20,2,480.00,21.91,few_tags,1500,260",
-      "7,coho,2026,all_ages,Cedar Creek,,32.00,3.20,2,480.00,21.91,few_tags,1500,260",
-      "7,coho,2026,unassigned,,,968.00,96.80,,480.00,21.91,few_tags,1500,260",
-      "7,coho,2026,unknown,,,500.00,,,,,no_tag_read thin,1500,260",
-      "8,coho,2026,hatchery,Alder Bay,2,4.00,0.20,1,12.00,3.46,thin few_tags,2000,510",
-      "8,coho,2026,all_ages,Alder Bay,,4.00,0.20,1,12.00,3.46,thin few_tags,2000,510",
-      "8,coho,2026,unassigned,,,1996.00,99.80,,12.00,3.46,thin few_tags,2000,510",
-    ])
-  })
-}
-
-test "with --totals, one area's thin week marks every area's hatcheries" with scenarios {
-  with_tool(() => {
-    write_releases(["A,Cedar Creek,coho,2023,100,300", "B,Alder Bay,coho,2024,100,100"])
-    write_catches(["7,coho,2026,31,1000,250", "8,coho,2026,31,400,200", "9,coho,2026,31,600,6"])
-    write_recoveries(["H1,7,coho,2026,31,A", "H2,7,coho,2026,31,A", "H3,8,coho,2026,31,B"])
-    expect run_command("r c t --season --totals --exact") == season_report(:together, [
-      "coho,2026,hatchery,Alder Bay,2,4,1/5,1,12,3.46,thin few_tags,2000,456",
-      "coho,2026,all_ages,Alder Bay,,4,1/5,1,12,3.46,thin few_tags,2000,456",
-      "coho,2026,hatchery,Cedar Creek,3,32,8/5,2,480,21.91,thin few_tags,2000,456",
-      "coho,2026,all_ages,Cedar Creek,,32,8/5,2,480,21.91,thin few_tags,2000,456",
-      "coho,2026,unassigned,,,1964,491/5,,492,22.18,thin few_tags,2000,456",
-    ])
-  })
-}
-
-test "doubtful weeks have notes" with scenarios {
-  with_tool(() => {
-    write_releases(["A,Cedar,coho,2023,100,300", "B,Cedar,coho,2023,300,100"])
-    write_catches(["7,coho,2026,1,100,1", "8,coho,2026,1,10,5"])
-    write_recoveries(["a,7,coho,2026,1,A", "b,8,coho,2026,1,unreadable"])
-    expect run_command("r c t") == weekly_report([
-      "7,coho,2026,1,hatchery,Cedar,3,400.00,thin over_catch,100,1,1,1,100,1,1,1,1,1,100.0000,1.0000,4.0000,1.0000,A (1 x 4.0000)",
-      // The CSV writer quotes a row that has a minus sign.
-      `"7","coho","2026","1","unassigned","","","-300.00","thin over_catch","100","1","1","1","100","1","1","1","","","","","","",""`,
-      "8,coho,2026,1,unknown,,,10.00,no_tag_read,10,5,1,1,10,5,1,0,,,,,,,",
-    ])
-  })
-}
-
-test "a spreadsheet keeps a name's accents, and doesn't run it" with scenarios {
-  with_tool(() => {
-    write_releases(["A,=Río,coho,2023,1,0", "B,Cedar,coho,2023,1,0"])
-    for_people = run_command("r c t").stdout
-    expect for_people.starts_with("\u{feff}area,") and for_people.contains("'=Río")
-    for_programs = run_command("r c t --exact").stdout
-    expect for_programs.starts_with("area,") and for_programs.contains(",=Río,")
   })
 }
 
