@@ -1,7 +1,9 @@
+import server/scenarios { run_command }
 import ./linking
 import ./report
 import ./samples { records_of }
 import ./summary
+import ./tool { weekly_report, with_tool, write_catches, write_recoveries, write_releases }
 
 const releases: List<Text> = [
   "A,Cedar,coho,2023,100,300",
@@ -124,3 +126,48 @@ test "each week's estimate covers its tags in hand, and together they cover all"
 }
 
 test "a season with no catch has no rows" { expect expanded([], []) == [] }
+
+test "a fully inspected week keeps its own tags when it's pooled" with scenarios {
+  with_tool(() => {
+    write_releases([
+      "210101,Cedar Creek,coho,2023,1000,1000",
+      "210102,Cedar Creek,coho,2023,1000,0",
+      "050311,Alder Bay,coho,2023,1000,3000",
+    ])
+    write_catches(["7B,coho,2026,36,20,20", "7B,coho,2026,37,980,180"])
+    write_recoveries([
+      "H1,7B,coho,2026,36,210102", "H2,7B,coho,2026,36,210102", "H3,7B,coho,2026,36,210102",
+      "H4,7B,coho,2026,36,210102", "H5,7B,coho,2026,36,210102",
+    ])
+    expect run_command("r c t") == weekly_report([
+      "7B,coho,2026,36,hatchery,Cedar Creek,3,5.00,,20,20,36,37,1000,200,5,5,5,5,5.0000,1.0000,1.0000,0.2000,210102 (5 x 1.0000)",
+      "7B,coho,2026,36,unassigned,,,15.00,,20,20,36,37,1000,200,5,5,,,,,,,",
+      "7B,coho,2026,37,hatchery,Cedar Creek,3,20.00,,980,180,36,37,1000,200,5,5,0,5,5.0000,1.0000,1.0000,0.8000,210102 (5 x 1.0000)",
+      "7B,coho,2026,37,unassigned,,,960.00,,980,180,36,37,1000,200,5,5,,,,,,,",
+    ])
+  })
+}
+
+test "each hatchery has its own share of a week, which is printed even if it's 0" with scenarios {
+  with_tool(() => {
+    write_releases([
+      "210101,Cedar Creek,coho,2023,1000,1000",
+      "210102,Cedar Creek,coho,2023,1000,0",
+      "050311,Alder Bay,coho,2023,1000,3000",
+    ])
+    write_catches(["7B,coho,2026,36,600,30", "7B,coho,2026,37,170,170", "7B,coho,2026,38,70,0"])
+    write_recoveries([
+      "H1,7B,coho,2026,36,050311", "H2,7B,coho,2026,37,210101", "H3,7B,coho,2026,37,210102",
+      "H4,7B,coho,2026,37,unreadable",
+    ])
+    expect run_command("r c t --exact") == weekly_report([
+      "7B,coho,2026,36,hatchery,Alder Bay,3,308/15,,600,30,36,37,770,200,4,3,1,1,77/20,4/3,4,1,050311 (1 x 4)",
+      "7B,coho,2026,36,hatchery,Cedar Creek,3,57/5,,600,30,36,37,770,200,4,3,0,2,77/20,4/3,3/2,57/77,210101 (1 x 2) 210102 (1 x 1)",
+      "7B,coho,2026,36,unassigned,,,8521/15,,600,30,36,37,770,200,4,3,,,,,,,",
+      "7B,coho,2026,37,hatchery,Alder Bay,3,0,,170,170,36,37,770,200,4,3,0,1,77/20,4/3,4,0,050311 (1 x 4)",
+      "7B,coho,2026,37,hatchery,Cedar Creek,3,4,,170,170,36,37,770,200,4,3,2,2,77/20,4/3,3/2,20/77,210101 (1 x 2) 210102 (1 x 1)",
+      "7B,coho,2026,37,unassigned,,,166,,170,170,36,37,770,200,4,3,,,,,,,",
+      "7B,coho,2026,38,unknown,,,70,not_sampled,70,0,38,38,70,0,0,0,,,,,,,",
+    ])
+  })
+}

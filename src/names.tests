@@ -1,5 +1,7 @@
+import server/scenarios { CommandResult, run_command }
 import ./linking
 import ./samples { problems_of, records_of }
+import ./tool { with_tool, write_catches, write_recoveries, write_releases }
 
 fn refusals(releases: [Text] = [], catches: [Text] = [], recoveries: [Text] = []) -> List<Text> {
   problems_of(() => linking.link(records_of(releases, catches, recoveries)))
@@ -49,4 +51,48 @@ test "names that merely look alike are different names" {
   (first, second) =
     each(("Río", "RÍo"), ("é", "e\u{301}"), ("K", "\u{212a}"), ("a b", "a  b"), ("@", "`"))
   expect refusals(["A,{first},coho,2023,9,0", "B,{second},coho,2023,9,0"]) == []
+}
+
+test "a recovery that is entered again in another case is refused" with scenarios {
+  with_tool(() => {
+    write_releases([
+      "210101,Cedar Creek,coho,2023,1000,1000",
+      "210102,Cedar Creek,coho,2023,1000,0",
+      "050311,Alder Bay,coho,2023,1000,3000",
+    ])
+    write_catches(["7B,coho,2026,36,400,100"])
+    write_recoveries(["H1,7B,coho,2026,36,210101", "h1,7B,coho,2026,36,210101"])
+    expect run_command("r c t") == CommandResult {
+      exit_code: 1,
+      stderr: "t:3: recovery_id h1 differs only in case from H1 at t:2\n",
+    }
+  })
+}
+
+test "a week that is entered again with its area in another case is refused" with scenarios {
+  with_tool(() => {
+    write_releases([
+      "210101,Cedar Creek,coho,2023,1000,1000",
+      "210102,Cedar Creek,coho,2023,1000,0",
+      "050311,Alder Bay,coho,2023,1000,3000",
+    ])
+    write_catches(["7B,coho,2026,36,400,100", "7b,coho,2026,36,400,100"])
+    write_recoveries(["H1,7B,coho,2026,36,210101"])
+    expect run_command("r c t") == CommandResult {
+      exit_code: 1,
+      stderr: "c:3: area 7b differs only in case from 7B at c:2\n",
+    }
+  })
+}
+
+test "two spellings in two files are refused, with both files' names" with scenarios {
+  with_tool(() => {
+    write_releases(["A,Cedar,coho,2023,100,300", "B,Cedar,coho,2023,300,100"])
+    write_catches(["7,Coho,2026,36,400,100"])
+    write_recoveries([])
+    expect run_command("r c t") == CommandResult {
+      exit_code: 1,
+      stderr: "c:2: species Coho differs only in case from coho at r:2\n",
+    }
+  })
 }

@@ -1,6 +1,8 @@
+import server/scenarios { CommandResult, run_command, write_file }
 import ./samples {
   catches_file, problems_of, records_of, recoveries_file, releases_file, spans_lines,
 }
+import ./tool { with_tool, write_catches, write_recoveries, write_releases }
 
 fn parse_catches(text: Str) -> List<Catch> {
   parse(releases_file([]), text, recoveries_file([])).catches
@@ -274,4 +276,59 @@ test "a row that is too short or too long ends the reading of its file" {
   wrong = each("7B,coho,2026,31,50", "7B,coho,2026,31,50,10,")
   expect problems_of(() => records_of(catches: [wrong, "7B,coho,2026,55,5,1"]))
     == ["catches:2: a row has a different number of cells than the header"]
+}
+
+test "a row of totals is refused, and doesn't double the catch" with scenarios {
+  with_tool(() => {
+    area = each("Total", "Subtotal", "7 TOTAL")
+    write_releases(["A,Cedar Creek,coho,2023,100,300"])
+    write_catches(["7,coho,2026,31,1000,250", "{area},coho,2026,31,1000,250"])
+    write_recoveries(["H1,7,coho,2026,31,A", "H2,7,coho,2026,31,A"])
+    expect run_command("r c t --season --totals")
+      == CommandResult { exit_code: 1, stderr: "c:3: area {area} looks like a row of totals\n" }
+  })
+}
+
+test "a recovery that is entered again with a zero-width space is refused" with scenarios {
+  with_tool(() => {
+    write_releases([
+      "210101,Cedar Creek,coho,2023,1000,1000",
+      "210102,Cedar Creek,coho,2023,1000,0",
+      "050311,Alder Bay,coho,2023,1000,3000",
+    ])
+    write_catches(["7B,coho,2026,36,400,100"])
+    write_recoveries(["H1,7B,coho,2026,36,210101", "H1\u{200b},7B,coho,2026,36,210101"])
+    expect run_command("r c t") == CommandResult {
+      exit_code: 1,
+      stderr: "t:3: recovery_id has an invisible character, U+200B\n",
+    }
+  })
+}
+
+test "stray quotes in two different columns don't hide a row" with scenarios {
+  with_tool(() => {
+    write_releases([
+      "210101,Cedar Creek,coho,2023,1000,1000",
+      "210102,Cedar Creek,coho,2023,1000,0",
+      "050311,Alder Bay,coho,2023,1000,3000",
+    ])
+    write_catches(["7B,coho,2026,36,400,100"])
+    header = "recovery_id,length,area,species,year,week,tag_code,note"
+    write_file("t", "{header}\nH1,28,7B,coho,2026,36,210101,\"dark\nH2,30\"\n")
+    expect run_command("r c t") == CommandResult { exit_code: 1, stderr: "t:2: {spans_lines}\n" }
+  })
+}
+
+test "an honest note of two lines is refused too" with scenarios {
+  with_tool(() => {
+    write_releases([
+      "210101,Cedar Creek,coho,2023,1000,1000",
+      "210102,Cedar Creek,coho,2023,1000,0",
+      "050311,Alder Bay,coho,2023,1000,3000",
+    ])
+    rows = "7B,coho,2026,36,400,100,calm\n7B,coho,2026,37,400,100,\"high wind\nboats in early\"\n"
+    write_file("c", "area,species,year,week,caught,sampled,note\n{rows}")
+    write_recoveries(["H1,7B,coho,2026,36,210101"])
+    expect run_command("r c t") == CommandResult { exit_code: 1, stderr: "c:3: {spans_lines}\n" }
+  })
 }
