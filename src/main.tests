@@ -3,21 +3,6 @@ import server/scenarios { CommandResult, run_command, start_command, write_file 
 import ./samples { recoveries_file }
 import ./tool { with_tool, write_catches, write_recoveries, write_releases }
 
-test "--season refuses bad records, and prints no summary" with scenarios {
-  with_tool(() => {
-    write_releases([
-      "210101,Cedar Creek,coho,2023,1000,1000",
-      "210102,Cedar Creek,coho,2023,1000,0",
-      "210201,Cedar Creek,coho,2024,1000,2000",
-      "050311,Alder Bay,coho,2023,1000,3000",
-    ])
-    write_catches(["7B,coho,2026,36,400,100"])
-    write_recoveries(["H1,7B,coho,2026,36,210101", "H2,7B,coho,2026,36,999999"])
-    expect run_command("r c t --season")
-      == CommandResult { exit_code: 1, stderr: "t:3: no release has tag code 999999\n" }
-  })
-}
-
 test "--pool takes only two weeks in order, joined by one hyphen" with scenarios {
   with_tool(() => {
     range = each(
@@ -81,6 +66,13 @@ test "the help describes --pool" with scenarios {
   })
 }
 
+test "--help is answered even if --pool is wrong" with scenarios {
+  with_tool(() => {
+    expect run_command("--help {each("--pool 31", "--pool 1-2 --pool 3-4")}")
+      == run_command("--help")
+  })
+}
+
 test "bad records give their lines, and no estimates" with scenarios {
   with_tool(() => {
     write_releases(["A,Cedar,coho,2023,1,0", "A,Cedar,coho,2023,1,0"])
@@ -93,6 +85,48 @@ test "bad records give their lines, and no estimates" with scenarios {
 
     expect run_command("r t t")
       == CommandResult { exit_code: 1, stderr: "t:1: the header lacks caught, sampled\n" }
+  })
+}
+
+test "--season refuses bad records, and prints no summary" with scenarios {
+  with_tool(() => {
+    write_releases([
+      "210101,Cedar Creek,coho,2023,1000,1000",
+      "210102,Cedar Creek,coho,2023,1000,0",
+      "210201,Cedar Creek,coho,2024,1000,2000",
+      "050311,Alder Bay,coho,2023,1000,3000",
+    ])
+    write_catches(["7B,coho,2026,36,400,100"])
+    write_recoveries(["H1,7B,coho,2026,36,210101", "H2,7B,coho,2026,36,999999"])
+    expect run_command("r c t --season")
+      == CommandResult { exit_code: 1, stderr: "t:3: no release has tag code 999999\n" }
+  })
+}
+
+test "the bad rows of all three files are reported together" with scenarios {
+  with_tool(() => {
+    write_releases(["A,Cedar Creek,coho,23,100,300"])
+    write_catches(["7,coho,2026,31,100,250"])
+    write_recoveries(["H1,7,coho,2026,31,A", "H2,7,coho,2026,31,"])
+    expect run_command("r c t") == CommandResult {
+      exit_code: 1,
+      stderr: "r:2: brood_year should be a whole number from 1000 to 9999, not \"23\"\n"
+        + "c:2: more fish were sampled (250) than caught (100)\n"
+        + "t:3: tag_code is blank\n",
+    }
+  })
+}
+
+test "a refusal comes with no warning, and a repeated recovery takes no sampled fish"
+    with scenarios {
+  with_tool(() => {
+    write_releases(["A,Cedar Creek,coho,2023,100,300", "B,Alder Bay,coho,2024,100,100"])
+    write_catches(["7,coho,2026,31,100,1"])
+    write_recoveries(["H1,7,coho,2026,31,A", "H1,7,coho,2026,31,A", "H2,7,coho,2026,31,unreadable"])
+    expect run_command("r c t") == CommandResult {
+      exit_code: 1,
+      stderr: "t:4: coho in area 7, week 31 of 2026 has more tags than sampled fish (1)\n",
+    }
   })
 }
 

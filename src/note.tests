@@ -79,3 +79,23 @@ test "with --totals, one area's thin week marks every area's hatcheries" with sc
     ])
   })
 }
+
+test "a thin week marks every hatchery, but over_catch only those that it has rows for"
+    with scenarios {
+  with_tool(() => {
+    write_releases(["A,Cedar Creek,coho,2023,100,300", "B,Alder Bay,coho,2026,100,100"])
+    write_catches(["7,coho,2026,31,1000,250", "7,coho,2026,33,100,1"])
+    write_recoveries(["H1,7,coho,2026,31,B", "H2,7,coho,2026,33,A"])
+    expect run_command("r c t --season") == season_report(
+      :apart,
+      [
+        "7,coho,2026,hatchery,Alder Bay,0,8.00,0.73,1,56.00,7.48,thin few_tags,1100,251",
+        "7,coho,2026,all_ages,Alder Bay,,8.00,0.73,1,56.00,7.48,thin few_tags,1100,251",
+        "7,coho,2026,hatchery,Cedar Creek,3,400.00,36.36,1,159600.00,399.50,thin over_catch few_tags,1100,251",
+        "7,coho,2026,all_ages,Cedar Creek,,400.00,36.36,1,159600.00,399.50,thin over_catch few_tags,1100,251",
+        "7,coho,2026,unassigned,,,692.00,62.91,,159656.00,399.57,thin over_catch few_tags,1100,251",
+      ],
+      stderr: "r:3: warning: tag code B gives an unlikely age, 0\n",
+    )
+  })
+}

@@ -109,6 +109,33 @@ test "a named week that nobody sampled stays alone, and splits the range" {
 
 // The rest run the whole command, and check the estimates that its pools give.
 
+test "a thin week joins its better neighbor, the earlier on a tie, and never another year"
+    with scenarios {
+  with_tool(() => {
+    write_releases(["A,Cedar Creek,coho,2023,100,300", "B,Alder Bay,coho,2024,100,100"])
+    write_catches([
+      "7,coho,2026,31,100,40", "7,coho,2026,32,100,5", "7,coho,2026,33,100,40",
+      "8,coho,2026,31,100,40", "8,coho,2026,32,100,5", "8,coho,2026,33,100,45",
+      "9,coho,2026,52,100,5", "9,coho,2027,1,100,90",
+    ])
+    write_recoveries(["H1,7,coho,2026,32,A", "H2,8,coho,2026,32,A"])
+    expect run_command("r c t") == weekly_report([
+      "7,coho,2026,31,hatchery,Cedar Creek,3,5.33,,100,40,31,32,200,45,1,1,0,1,4.4444,1.0000,4.0000,0.3000,A (1 x 4.0000)",
+      "7,coho,2026,31,unassigned,,,94.67,,100,40,31,32,200,45,1,1,,,,,,,",
+      "7,coho,2026,32,hatchery,Cedar Creek,3,12.44,,100,5,31,32,200,45,1,1,1,1,4.4444,1.0000,4.0000,0.7000,A (1 x 4.0000)",
+      "7,coho,2026,32,unassigned,,,87.56,,100,5,31,32,200,45,1,1,,,,,,,",
+      "7,coho,2026,33,unassigned,,,100.00,,100,40,33,33,100,40,0,0,,,,,,,",
+      "8,coho,2026,31,unassigned,,,100.00,,100,40,31,31,100,40,0,0,,,,,,,",
+      "8,coho,2026,32,hatchery,Cedar Creek,3,11.60,,100,5,32,33,200,50,1,1,1,1,4.0000,1.0000,4.0000,0.7250,A (1 x 4.0000)",
+      "8,coho,2026,32,unassigned,,,88.40,,100,5,32,33,200,50,1,1,,,,,,,",
+      "8,coho,2026,33,hatchery,Cedar Creek,3,4.40,,100,45,32,33,200,50,1,1,0,1,4.0000,1.0000,4.0000,0.2750,A (1 x 4.0000)",
+      "8,coho,2026,33,unassigned,,,95.60,,100,45,32,33,200,50,1,1,,,,,,,",
+      "9,coho,2026,52,unassigned,,,100.00,thin,100,5,52,52,100,5,0,0,,,,,,,",
+      "9,coho,2027,1,unassigned,,,100.00,,100,90,1,1,100,90,0,0,,,,,,,",
+    ])
+  })
+}
+
 test "--min-rate 0 pools nothing" with scenarios {
   with_tool(() => {
     write_releases(["A,Cedar,coho,2023,100,300", "B,Cedar,coho,2023,300,100"])
@@ -169,6 +196,26 @@ test "a closed week is in the named pool, with a share of 0" with scenarios {
       "7B,chinook,2026,33,hatchery,Cedar Creek,4,58/5,,200,130,31,33,600,150,3,2,1,2,4,3/2,4,29/120,210101 (2 x 4)",
       "7B,chinook,2026,33,unassigned,,,942/5,,200,130,31,33,600,150,3,2,,,,,,,",
     ])
+  })
+}
+
+test "a closed week in a named pool with no tag read is unknown, with the pool's notes"
+    with scenarios {
+  with_tool(() => {
+    write_releases(["A,Cedar Creek,coho,2023,100,300", "B,Alder Bay,coho,2024,100,100"])
+    write_catches([
+      "7,coho,2026,5,80,0", "7,coho,2026,6,0,0", "7,coho,2026,7,200,10", "8,coho,2026,6,50,0",
+    ])
+    write_recoveries(["H1,7,coho,2026,7,unreadable"])
+    expect run_command("r c t --pool 05-09") == weekly_report(
+      [
+        "7,coho,2026,5,unknown,,,80.00,not_sampled,80,0,5,5,80,0,0,0,,,,,,,",
+        "7,coho,2026,6,unknown,,,0.00,no_tag_read thin,0,0,6,7,200,10,1,0,,,,,,,",
+        "7,coho,2026,7,unknown,,,200.00,no_tag_read thin,200,10,6,7,200,10,1,0,,,,,,,",
+        "8,coho,2026,6,unknown,,,50.00,not_sampled,50,0,6,6,50,0,0,0,,,,,,,",
+      ],
+      stderr: "c:2: warning: --pool 5-9 is split for coho in area 7 in 2026: week 5 was not sampled\n",
+    )
   })
 }
 

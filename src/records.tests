@@ -2,7 +2,7 @@ import server/scenarios { CommandResult, run_command, write_file }
 import ./samples {
   catches_file, problems_of, records_of, recoveries_file, releases_file, spans_lines,
 }
-import ./tool { with_tool, write_catches, write_recoveries, write_releases }
+import ./tool { weekly_report, with_tool, write_catches, write_recoveries, write_releases }
 
 fn parse_catches(text: Str) -> List<Catch> {
   parse(releases_file([]), text, recoveries_file([])).catches
@@ -276,6 +276,31 @@ test "a row that is too short or too long ends the reading of its file" {
   wrong = each("7B,coho,2026,31,50", "7B,coho,2026,31,50,10,")
   expect problems_of(() => records_of(catches: [wrong, "7B,coho,2026,55,5,1"]))
     == ["catches:2: a row has a different number of cells than the header"]
+}
+
+test "each file has its own separator, order of columns and blank rows" with scenarios {
+  with_tool(() => {
+    write_file(
+      "r",
+      "Hatchery;Tag_Code;Species;Brood_Year;Untagged;Tagged;Note\r\nCedar Creek;A;coho;2023;300;100;net pens, late\r\n;;;;;;\r\nAlder Bay;B;coho;2024;100;100;\r\n",
+    )
+    write_file(
+      "c",
+      "\nsampled\tcaught\tweek\tyear\tspecies\tarea\n 250 \t1000\t31\t2026\tcoho\t7\n",
+    )
+    write_file(
+      "t",
+      "length|tag_code|recovery_id|area|species|year|week\n61|A|H1|7|coho|2026|31\n55|B|H2|7|coho|2026|31\n 61 |A|H1|7|coho|2026|31\n",
+    )
+    expect run_command("r c t") == weekly_report(
+      [
+        "7,coho,2026,31,hatchery,Alder Bay,2,8.00,,1000,250,31,31,1000,250,2,2,1,1,4.0000,1.0000,2.0000,1.0000,B (1 x 2.0000)",
+        "7,coho,2026,31,hatchery,Cedar Creek,3,16.00,,1000,250,31,31,1000,250,2,2,1,1,4.0000,1.0000,4.0000,1.0000,A (1 x 4.0000)",
+        "7,coho,2026,31,unassigned,,,976.00,,1000,250,31,31,1000,250,2,2,,,,,,,",
+      ],
+      stderr: "t:4: warning: recovery H1 is repeated, and counts once\n",
+    )
+  })
 }
 
 test "a row of totals is refused, and doesn't double the catch" with scenarios {

@@ -1,5 +1,5 @@
 // The weekly reports, and how the reports are written for a spreadsheet or a program.
-import server/scenarios { run_command }
+import server/scenarios { CommandResult, run_command }
 import ./tool {
   totals_report, weekly_report, with_tool, write_catches, write_recoveries, write_releases,
 }
@@ -108,5 +108,18 @@ test "a summary is guarded for a spreadsheet, unless it's exact" with scenarios 
     expect for_people.contains(`"unassigned","","","-6273.33","-1568.33",`)
     for_programs = run_command("r c t --season --exact").stdout
     expect for_programs.starts_with("area,") and for_programs.count(",=Río,") == 2
+  })
+}
+
+test "--totals is guarded for a spreadsheet too" with scenarios {
+  with_tool(() => {
+    write_releases(["A,=Río,coho,2023,100,300"])
+    write_catches(["7,coho,2026,31,100,1"])
+    write_recoveries(["H1,7,coho,2026,31,A"])
+    expected = totals_report([
+      `"coho","2026","31","hatchery","'=Río","3","400.00","thin over_catch"`,
+      `"coho","2026","31","unassigned","","","-300.00","thin over_catch"`,
+    ])
+    expect run_command("r c t --totals") == CommandResult { stdout: "\u{feff}{expected.stdout}" }
   })
 }
