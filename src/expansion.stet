@@ -434,7 +434,7 @@ pub spec fn is_sample_of(sample: Sample, pool: [Week], min_rate: Int) -> Bool {
     and sample.sampled == pool.sum(week => week.sampled)
     and sample.tags_found == pool.sum(week => week.tags.size)
     and sample.tags_read == pool.sum(week => tags_read(week))
-    and sample.is_thin == pooling.is_under_rate(pool, min_rate)
+    and sample.is_thin == (sample.sampled > 0 and pooling.is_under_rate(pool, min_rate))
 }
 
 // A week is estimated unless nobody sampled its catch, or none of its pool's tags could be read.

@@ -8,7 +8,7 @@ pub fn Note.applies_to(self, week: WeekResult) -> Bool {
   match self {
     :not_sampled => week.outcome is :unknown(:not_sampled)
     :no_tag_read => week.outcome is :unknown(:no_tag_read)
-    :thin => week.sample.is_thin and week.sample.sampled > 0
+    :thin => week.sample.is_thin
     :over_catch => week.outcome is :estimated(_, unassigned) and unassigned.is_negative()
   }
 }

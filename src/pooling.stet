@@ -155,10 +155,13 @@ fn split_between(before: Week, after: Week, range: WeekRange) -> Split {
   }
 }
 
+// Whether the weeks were sampled, but at under the minimum rate. Catch that nobody sampled isn't
+// thin, since there's no sample to improve or to doubt. It's unknown.
 pub fn is_thin(weeks: [Week], min_rate: Percent) -> Bool {
-  claim result == is_under_rate(weeks, min_rate)
+  claim result == (weeks.sum(week => week.sampled) > 0 and is_under_rate(weeks, min_rate))
 
-  100 * total_sampled(weeks) < min_rate * total_caught(weeks)
+  sampled = total_sampled(weeks)
+  sampled > 0 and 100 * sampled < min_rate * total_caught(weeks)
 }
 
 pub fn total_caught(weeks: [Week]) -> i128 { weeks.sum(week => i128(week.caught)) }

@@ -240,7 +240,7 @@ fn unknown_of(weeks: [WeekResult]) -> Total? {
 
 fn row_of(week: WeekResult, fish: Fraction) -> Total {
   claim result.fish == fish
-  claim result.notes.has(:thin) == (week.sample.is_thin and week.sample.sampled > 0)
+  claim result.notes.has(:thin) == week.sample.is_thin
 
   Total { fish, notes: Note.all.filter(one => one.applies_to(week)) }
 }
@@ -458,9 +458,7 @@ spec fn fish_in(total: Total?) -> Ratio {
 }
 
 spec fn has_thin_known_catch(weeks: [WeekResult]) -> Bool {
-  any week in weeks {
-    week.outcome is :estimated(_, _) and week.sample.is_thin and week.sample.sampled > 0
-  }
+  any week in weeks { week.outcome is :estimated(_, _) and week.sample.is_thin }
 }
 
 spec fn marks_thin(block: Block, weeks: [WeekResult]) -> Bool {
