@@ -2,7 +2,7 @@
 import csv
 import ./expansion { Estimate, WeekResult }
 import ./fraction { Fraction }
-import ./note
+import ./note { Note }
 import ./summary { Areas, Block, Evidence, Total }
 
 // Decimals are for a spreadsheet, which would take 5/4 for a date. Fractions are for a program.
@@ -37,14 +37,14 @@ pub fn by_area(weeks: [WeekResult], style: Style) -> Text {
   style.finish(out.take_text())
 }
 
-// Adds up the areas. Each total has the notes of every area that fished that species in that week.
+// Adds up the areas that fished each species in each week.
 pub fn totals(weeks: [WeekResult], style: Style) -> Text {
   var out = style.writer()
   out.write_row(["species", "year", "week", "result", "hatchery", "age", "fish", "notes"])
   by_week = weeks.group_by(week => (week.stratum.species, week.stratum.year, week.stratum.week))
   for (species, year, number) in by_week.keys().sorted() {
     areas = by_week[(species, year, number)]
-    notes = notes_cell(areas)
+    notes = notes_cell(note.of_weeks(areas))
     sums = sums_by_source(areas)
     for source in sums.keys().sorted_by(key => key.sort_key()) {
       place: List<Text> = [species, "{year}", "{number}"]
@@ -130,7 +130,7 @@ fn season_cells(
   evidence: Evidence?,
   style: Style,
 ) -> List<Text> {
-  var measures: List<Text> = ["", "", "", ""], notes = total.notes.map(one => one.name)
+  var measures: List<Text> = ["", "", "", ""]
   if evidence is some(found) {
     measures = [
       block.percent(total.fish).map(percent => style.number(percent, 2)) else "",
@@ -138,8 +138,6 @@ fn season_cells(
       style.number(found.variance, 2),
       found.variance.root_text(),
     ]
-
-    if found.has_few_tags() { notes.push("few_tags") }
   }
 
   var place: List<Text> = [block.place.species, "{block.place.year}"]
@@ -148,7 +146,7 @@ fn season_cells(
     + source.cells()
     + [style.fish(total.fish)]
     + measures
-    + [notes.join(" "), "{block.caught}", "{block.sampled}"]
+    + [notes_cell(total.notes), "{block.caught}", "{block.sampled}"]
 }
 
 // What a row says of its fish.
@@ -172,7 +170,7 @@ fn Source.cells(self) -> List<Text> {
   }
 }
 
-fn notes_cell(weeks: [WeekResult]) -> Text { note.of_weeks(weeks).map(one => one.name).join(" ") }
+fn notes_cell(notes: [Note]) -> Text { notes.map(one => one.name).join(" ") }
 
 fn week_cells(week: WeekResult, source: Source, fish: Fraction, style: Style) -> List<Text> {
   stratum = week.stratum
@@ -180,7 +178,7 @@ fn week_cells(week: WeekResult, source: Source, fish: Fraction, style: Style) ->
   place: List<Text> = [stratum.area, stratum.species, "{stratum.year}", "{stratum.week}"]
   place + source.cells() + [
     style.fish(fish),
-    notes_cell([week]),
+    notes_cell(note.of_week(week)),
     "{week.caught}",
     "{week.sampled}",
     "{sample.first_week}",

@@ -6,28 +6,17 @@ import ./fraction { Fraction, Ratio, ratios_multiply, sum_of }
 import ./note { Note }
 import ./records { Release, Year }
 
-const enough_tags = 10
-
 // Whether each area has blocks of its own, or the areas are added up.
 pub type Areas = apart | together
 
 // There's no area if the areas are added up.
 pub data Place { area: Text?, species: Text, year: Year }
 
-// One weekly row, or the sum of several.
+// The fish in a row of the summary, and that row's notes.
 pub data Total { fish: Fraction, notes: List<Note> }
-
-fn Total.with_thin(self, is_thin: Bool) -> Total {
-  claim result.fish == @fish and result.notes.has(:thin) == is_thin
-
-  notes = Note.all.filter(one => if one is :thin { is_thin } else { @notes.has(one) })
-  Total { fish: @fish, notes }
-}
 
 // The read tags that an estimate rests on.
 pub data Evidence { tags: Int, variance: Fraction }
-
-pub fn Evidence.has_few_tags(self) -> Bool { @tags < enough_tags }
 
 pub data Age { origin: Origin, total: Total, evidence: Evidence }
 pub data Hatchery { name: Text, ages: List<Age>, total: Total, evidence: Evidence }
@@ -106,11 +95,9 @@ fn block_of(place: Place, weeks: [WeekResult]) -> Block {
   claim adds_up(result)
   claim marks_thin(result, weeks)
 
-  // Each percent is of all the known catch, so a thin week bears even on ages that it has no row
-  // for.
-  unassigned = unassigned_of(weeks)
-  ages = ages_of(weeks, is_thin: unassigned is some(total) and total.notes.has(:thin))
-  hatcheries = hatcheries_of(ages)
+  is_thin = note.is_block_thin(weeks)
+  ages = ages_of(weeks, is_thin)
+  hatcheries = hatcheries_of(ages, is_thin)
   evidence = combined(hatcheries.map(hatchery => hatchery.evidence))
   proof ages_are_kept(hatcheries, ages)
   proof evidence_adds_up(evidence, hatcheries, ages, tags_in(weeks))
@@ -121,7 +108,7 @@ fn block_of(place: Place, weeks: [WeekResult]) -> Block {
     known: weeks.sum(week => if week.outcome is :unknown(_) { 0 } else { i128(week.caught) }),
     hatcheries,
     evidence,
-    unassigned,
+    unassigned: unassigned_of(weeks, evidence.tags, is_thin),
     unknown: unknown_of(weeks),
   }
 
@@ -154,8 +141,7 @@ fn ages_of(weeks: [WeekResult], is_thin: Bool) -> List<Age> {
 
   prove every share in shares_in(weeks) { rows.has(share.origin) }
   prove every origin, own in rows {
-    own.map(row => row.total).map(total => total.fish.ratio())
-      == fish_from(shares_in(weeks), origin)
+    own.map(row => row.fish).map(fish => fish.ratio()) == fish_from(shares_in(weeks), origin)
   } by {
     rows_are_shares(weekly, origin)
   }
@@ -164,7 +150,10 @@ fn ages_of(weeks: [WeekResult], is_thin: Bool) -> List<Age> {
   prove every tag in tags_in(weeks) { origins.has(tag.origin) }
   ages = origins.map(origin => Age {
     origin,
-    total: total_of(rows[origin].map(row => row.total)).with_thin(is_thin),
+    total: Total {
+      fish: fraction.sum(rows[origin].map(row => row.fish)),
+      notes: note.of_percent_row(rows[origin].map(row => row.notes), tags[origin].size, is_thin),
+    },
     evidence: evidence_of(tags[origin]),
   })
 
@@ -172,7 +161,7 @@ fn ages_of(weeks: [WeekResult], is_thin: Bool) -> List<Age> {
   ages
 }
 
-fn hatcheries_of(ages: [Age]) -> List<Hatchery> {
+fn hatcheries_of(ages: [Age], is_thin: Bool) -> List<Hatchery> {
   proved require every age in ages { is_valid(age.evidence) }
   claim are_hatcheries_of(result, ages)
   claim every hatchery in result { is_total_of(hatchery.total, fish_by_age(hatchery)) }
@@ -180,21 +169,30 @@ fn hatcheries_of(ages: [Age]) -> List<Hatchery> {
     is_combined(hatchery.evidence, hatchery.ages.map(age => age.evidence))
   }
 
-  claim every hatchery in result {
-    not hatchery.ages.is_empty()
-      and hatchery.total.notes.has(:thin) == hatchery.ages.any(age => age.total.notes.has(:thin))
-  }
+  claim every hatchery in result { hatchery.total.notes.has(:thin) == is_thin }
 
   by_name = ages.group_by(age => age.origin.hatchery)
-  by_name.keys().map(name => Hatchery {
-    name,
-    ages: by_name[name],
-    total: total_of(by_name[name].map(age => age.total)),
-    evidence: combined(by_name[name].map(age => age.evidence)),
-  })
+  by_name.keys().map(name => hatchery_of(name, by_name[name], is_thin))
 }
 
-data HatcheryRow { origin: Origin, total: Total }
+fn hatchery_of(name: Str, ages: [Age], is_thin: Bool) -> Hatchery {
+  proved require every age in ages { is_valid(age.evidence) }
+  claim result.name == name and result.ages == ages
+  claim is_total_of(result.total, fish_by_age(result))
+  claim is_combined(result.evidence, ages.map(age => age.evidence))
+  claim result.total.notes.has(:thin) == is_thin
+
+  evidence = combined(ages.map(age => age.evidence))
+  total = Total {
+    fish: fraction.sum(ages.map(age => age.total.fish)),
+    notes: note.of_percent_row(ages.map(age => age.total.notes), evidence.tags, is_thin),
+  }
+
+  Hatchery { name, ages, total, evidence }
+}
+
+// One of the weekly report's rows for a hatchery and age.
+data HatcheryRow { origin: Origin, fish: Fraction, notes: List<Note> }
 
 fn hatchery_rows(weeks: [WeekResult]) -> List<HatcheryRow> {
   claim result.map(row => share_of(row)) == shares_in(weeks)
@@ -203,56 +201,43 @@ fn hatchery_rows(weeks: [WeekResult]) -> List<HatcheryRow> {
   for at, week in weeks {
     invariant rows.map(row => share_of(row)) == shares_in(weeks[..at])
 
+    notes = note.of_week(week)
     own = week.estimates()
-      .map(found => HatcheryRow { origin: found.group.origin, total: row_of(week, found.fish) })
+      .map(found => HatcheryRow { origin: found.group.origin, fish: found.fish, notes })
     rows.append(own)
   }
 
   rows
 }
 
-fn unassigned_of(weeks: [WeekResult]) -> Total? {
+// `tags` is the number of all the block's read tags.
+fn unassigned_of(weeks: [WeekResult], tags: Int, is_thin: Bool) -> Total? {
   claim is_total_if_any(result, unassigned_in(weeks))
-  claim (result is some(total) and total.notes.has(:thin)) == has_thin_known_catch(weeks)
+  claim if result is some(total) { total.notes.has(:thin) == is_thin }
 
-  rows = weeks.filter_map(week => if week.outcome is :estimated(_, fish) {
-    row_of(week, fish)
+  fish = weeks.filter_map(week => if week.outcome is :estimated(_, rest) { rest } else { none })
+  prove fish.map(rest => rest.ratio()) == unassigned_in(weeks)
+  if fish.is_empty() { return none }
+
+  notes = weeks.filter_map(week => if week.outcome is :estimated(_, _) {
+    note.of_week(week)
   } else {
     none
   })
 
-  prove rows.map(row => row.fish.ratio()) == unassigned_in(weeks)
-  if rows.is_empty() { none } else { total_of(rows) }
+  Total { fish: fraction.sum(fish), notes: note.of_percent_row(notes, tags, is_thin) }
 }
 
 fn unknown_of(weeks: [WeekResult]) -> Total? {
   claim is_total_if_any(result, unknown_in(weeks))
 
-  rows = weeks
-    .filter(week => week.outcome is :unknown(_))
-    .map(week => row_of(week, Fraction.of(week.caught)))
-  if rows.is_empty() { return none }
+  unknown = weeks.filter(week => week.outcome is :unknown(_))
+  if unknown.is_empty() { return none }
 
-  total = total_of(rows)
-  proof fraction.sum_matches(total.fish, rows.map(row => row.fish), unknown_in(weeks))
-  total
-}
-
-fn row_of(week: WeekResult, fish: Fraction) -> Total {
-  claim result.fish == fish
-  claim result.notes.has(:thin) == week.sample.is_thin
-
-  Total { fish, notes: Note.all.filter(one => one.applies_to(week)) }
-}
-
-fn total_of(rows: [Total]) -> Total {
-  claim is_total_of(result, rows.map(row => row.fish.ratio()))
-  claim result.notes.has(:thin) == rows.any(row => row.notes.has(:thin))
-
-  Total {
-    fish: fraction.sum(rows.map(row => row.fish)),
-    notes: Note.all.filter(one => rows.any(row => row.notes.has(one))),
-  }
+  catches = unknown.map(week => Fraction.of(week.caught))
+  fish = fraction.sum(catches)
+  proof fraction.sum_matches(fish, catches, unknown_in(weeks))
+  Total { fish, notes: note.of_weeks(unknown) }
 }
 
 // `sample` is that of the pool that the tag was read in.

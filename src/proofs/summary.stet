@@ -20,9 +20,7 @@ proof fn ages_are_kept(hatcheries: [Hatchery], ages: [Age]) {
   }
 }
 
-spec fn share_of(row: HatcheryRow) -> Share {
-  Share { origin: row.origin, fish: row.total.fish.ratio() }
-}
+spec fn share_of(row: HatcheryRow) -> Share { Share { origin: row.origin, fish: row.fish.ratio() } }
 
 proof fn tags_are_in_rows(weeks: [WeekResult]) {
   require every week in weeks { expansion.has_rows_for_tags(week) }
@@ -142,7 +140,7 @@ spec fn are_ages_of(ages: [Age], shares: [Share]) -> Bool {
 }
 
 proof fn rows_are_shares(rows: [HatcheryRow], origin: Origin) {
-  claim rows.filter(row => row.origin == origin).map(row => row.total.fish.ratio())
+  claim rows.filter(row => row.origin == origin).map(row => row.fish.ratio())
     == fish_from(rows.map(row => share_of(row)), origin)
 
   if rows.size > 0 { rows_are_shares(rows[..rows.size - 1], origin) }
