@@ -3,8 +3,9 @@ part proofs/expansion, proofs/shares
 
 import ./fraction { Fraction, Ratio }
 import ./linking { Week }
-import ./pooling { Percent, Pool, WeekRange }
+import ./pooling { Percent, Pool }
 import ./records { Count, Release, Stratum, WeekNumber, Year }
+import ./week_range { WeekRange }
 
 // What a pool's weeks come to together.
 pub data Sample {

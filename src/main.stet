@@ -12,6 +12,7 @@ import ./report
 import ./sheet
 import ./summary
 import ./warnings
+import ./week_range { WeekRange }
 
 // Estimates which hatcheries a fishery's salmon came from, and prints the estimates as CSV.
 data Options {
@@ -19,7 +20,7 @@ data Options {
   catches: cli.File,  // columns: area, species, year, week, caught, sampled
   recoveries: cli.File,  // columns: recovery_id, area, species, year, week, tag_code
   min_rate: pooling.Percent = 20,  // pool a week if less than this much of its catch was sampled
-  pool: pooling.WeekRange?,  // pool these weeks whatever their sampling rates, as in 31-33
+  pool: WeekRange?,  // pool these weeks whatever their sampling rates, as in 31-33
   season: Bool,  // sum up the season, with standard errors, in place of the weekly report
   totals: Bool,  // add up the areas, and leave out the factors
   exact: Bool,  // print fractions in place of rounded decimals
@@ -56,7 +57,7 @@ fn pool_error() -> cli.Error? {
     return cli.invalid("expand-tags", "--pool can only be given once")
   }
 
-  if values.all(value => pooling.WeekRange.read(value) is not none) { return none }
+  if values.all(value => WeekRange.read(value) is not none) { return none }
   cli.invalid("expand-tags", "--pool takes two weeks from 1 to 54, the earlier first, as in 31-33")
 }
 

@@ -4,11 +4,11 @@ import big { Integer }
 import csv
 import ./expansion
 import ./linking
-import ./pooling { WeekRange }
 import ./records
 import ./report { Style }
 import ./samples { catches_file, recoveries_file, releases_file }
 import ./summary { Areas }
+import ./week_range { WeekRange }
 
 table Code | hatchery: Str | brood_year: Int | tagged: Int | untagged: Int {
   a        | "Alder"       | 2023            | 900         | 0

@@ -5,24 +5,9 @@ part proofs/pooling
 import ./fraction { Fraction }
 import ./linking { Week }
 import ./records { Fishery, WeekNumber }
+import ./week_range { WeekRange }
 
 pub type Percent = Int where 0 <= it <= 100
-
-// The weeks that the user named, to be pooled whatever their sampling rates.
-pub data WeekRange { first: WeekNumber, last: WeekNumber } where first < last
-
-pub WeekRange is Shown {
-  fn text(self) -> Text { "{@first}-{@last}" }
-}
-
-pub WeekRange is FromText {
-  fn read(text: Str) -> WeekRange? {
-    (before, after) = text.cut('-')
-    first = try WeekNumber.of(try before.parse_digits(10))
-    last = try WeekNumber.of(try (try after).parse_digits(10))
-    if first < last { WeekRange { first, last } } else { none }
-  }
-}
 
 // The weeks at start..end, which share one sample. Most pools are a single week.
 pub data Pool { start: Size, end: Size }

@@ -1,8 +1,9 @@
 // Finds what could make a figure mislead, in records that were accepted.
 import ./expansion
 import ./linking { Repeat, Season, Week }
-import ./pooling { WeekRange }
+import ./pooling
 import ./sheet { Problem }
+import ./week_range { WeekRange }
 
 const oldest_likely_age = 8
 
