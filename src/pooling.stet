@@ -4,7 +4,6 @@ part proofs/pooling
 
 import ./fraction { Fraction }
 import ./linking { Week }
-import ./records { Fishery, WeekNumber }
 import ./week_range { WeekRange }
 
 pub type Percent = Int where 0 <= it <= 100
@@ -19,7 +18,7 @@ pub fn pool_weeks(weeks: [Week], min_rate: Percent, named: WeekRange?) -> List<P
   proved require linking.is_in_order(weeks)
   claim covers_once(result, weeks.size)
   claim every pool in result { is_unbroken(weeks, pool, named) }
-  claim every pool in result { has_cause(weeks, pool, min_rate, named) }
+  claim every pool in result { is_justified(weeks, pool, min_rate, named) }
   claim every pool in result { needs_last_week(weeks, pool, min_rate, named) }
   claim every pool in result { is_finished(weeks, pool, min_rate, named) }
   claim every pool in result {
@@ -47,7 +46,7 @@ pub fn pool_weeks(weeks: [Week], min_rate: Percent, named: WeekRange?) -> List<P
     while is_named(weeks[pool.start], named) or is_thin(weeks[pool.start..pool.end], min_rate) {
       // The newest pool begins where the others end.
       invariant covers_once(pools, pool.start) and pool.start < pool.end <= weeks.size
-      invariant is_unbroken(weeks, pool, named) and has_cause(weeks, pool, min_rate, named)
+      invariant is_unbroken(weeks, pool, named) and is_justified(weeks, pool, min_rate, named)
       invariant every done in pools { is_finished(weeks, done, min_rate, named) }
       invariant is_inside(weeks[pool.start], named) == is_inside(weeks[pool.end - 1], named)
 
@@ -82,64 +81,6 @@ pub fn pool_weeks(weeks: [Week], min_rate: Percent, named: WeekRange?) -> List<P
   pools
 }
 
-pub table Cause | words: Str {
-  missing       | "is missing"
-  not_sampled   | "was not sampled"
-}
-
-// A week that splits the range. A missing week has the line of the week after the gap.
-pub data Split { week: WeekNumber, cause: Cause, line: Int }
-
-// Returns the earliest split of each fishery whose weeks in the range aren't all one pool.
-pub fn splits(weeks: [Week], range: WeekRange) -> Map<Fishery, Split> {
-  claim every fishery: Fishery {
-    result.has(fishery) == any at in 1..weeks.size { is_break(weeks, at, fishery, range) }
-  }
-
-  var found = Map<Fishery, Split>()
-  for at in 1..weeks.size {
-    invariant every key: Fishery {
-      found.has(key) == any done in 1..at { is_break(weeks, done, key, range) }
-    }
-
-    before = weeks[at - 1]
-    after = weeks[at]
-    if not is_named(before, range) or not is_named(after, range) { continue }
-    fishery = after.stratum.fishery()
-    if before.stratum.fishery() != fishery or found.has(fishery) { continue }
-    if not can_pool(before, after, range) { found[fishery] = split_between(before, after, range) }
-  }
-
-  found
-}
-
-// A fishery has a split exactly when its weeks in the range aren't all one pool, at any rate.
-pub proof fn splits_match_pools(
-  weeks: [Week],
-  min_rate: Percent,
-  fishery: Fishery,
-  range: WeekRange,
-) {
-  require linking.is_in_order(weeks)
-  claim if splits(weeks, range) returns found and pool_weeks(weeks, min_rate, range) returns pools {
-    found.has(fishery) != are_one_pool(weeks, pools, fishery, range)
-  }
-
-  if pool_weeks(weeks, min_rate, range) returns pools {
-    breaks_match_pools(weeks, pools, min_rate, fishery, range)
-  }
-}
-
-fn split_between(before: Week, after: Week, range: WeekRange) -> Split {
-  if not can_share(before, range) {
-    Split { week: before.stratum.week, cause: :not_sampled, line: before.line }
-  } else if not after.stratum.follows(before.stratum) {
-    Split { week: before.stratum.week + 1, cause: :missing, line: after.line }
-  } else {
-    Split { week: after.stratum.week, cause: :not_sampled, line: after.line }
-  }
-}
-
 // Whether the weeks were sampled, but at under the minimum rate. Catch that nobody sampled isn't
 // thin, since there's no sample to improve or to doubt. It's unknown.
 pub fn is_thin(weeks: [Week], min_rate: Percent) -> Bool {
@@ -163,7 +104,7 @@ fn sampling_rate(weeks: [Week]) -> Fraction {
   Fraction.of(total_sampled(weeks), total_caught(weeks))
 }
 
-fn can_pool(first: Week, second: Week, named: WeekRange?) -> Bool {
+pub fn can_pool(first: Week, second: Week, named: WeekRange?) -> Bool {
   can_share(first, named)
     and can_share(second, named)
     and second.stratum.follows(first.stratum)
@@ -172,11 +113,11 @@ fn can_pool(first: Week, second: Week, named: WeekRange?) -> Bool {
 
 // A week that nobody sampled stays alone, so that its catch isn't credited to a neighbor's tags. A
 // closed week has no catch to credit, and is pooled if it was named.
-fn can_share(week: Week, named: WeekRange?) -> Bool {
+pub fn can_share(week: Week, named: WeekRange?) -> Bool {
   week.sampled > 0 or (week.caught == 0 and is_named(week, named))
 }
 
-fn is_named(week: Week, named: WeekRange?) -> Bool {
+pub fn is_named(week: Week, named: WeekRange?) -> Bool {
   named is some(range) and range.first <= week.stratum.week <= range.last
 }
 
@@ -226,7 +167,7 @@ pub spec fn is_unbroken(weeks: [Week], pool: Pool, named: WeekRange?) -> Bool {
 }
 
 // Weeks are only pooled if one of them was thin, or they were named.
-pub spec fn has_cause(weeks: [Week], pool: Pool, min_rate: Int, named: WeekRange?) -> Bool {
+pub spec fn is_justified(weeks: [Week], pool: Pool, min_rate: Int, named: WeekRange?) -> Bool {
   pool.end == pool.start + 1 or any at in pool.start..pool.end {
     at < weeks.size
       and (is_inside(weeks[at], named) or 100 * weeks[at].sampled < min_rate * weeks[at].caught)
@@ -268,41 +209,6 @@ pub spec fn has_every_neighbor(weeks: [Week], pool: Pool, named: WeekRange?) -> 
       }
     }
   }
-}
-
-pub spec fn is_named_in(week: Week, fishery: Fishery, range: WeekRange) -> Bool {
-  week.stratum.area == fishery.area
-    and week.stratum.species == fishery.species
-    and week.stratum.year == fishery.year
-    and is_inside(week, range)
-}
-
-// Whether the fishery's weeks in the range are all in the same pool.
-pub spec fn are_one_pool(weeks: [Week], pools: [Pool], fishery: Fishery, range: WeekRange) -> Bool {
-  every pool in pools { has_all_or_none(weeks, pool, fishery, range) }
-}
-
-pub spec fn has_all_or_none(weeks: [Week], pool: Pool, fishery: Fishery, range: WeekRange) -> Bool {
-  every first, one in weeks {
-    every second, other in weeks {
-      if is_named_in(one, fishery, range) and is_named_in(other, fishery, range) {
-        (pool.start <= first < pool.end) == (pool.start <= second < pool.end)
-      }
-    }
-  }
-}
-
-proof fn pool_has_one_side(weeks: [Week], pool: Pool, named: WeekRange?) {
-  require pool.start < pool.end <= weeks.size, is_unbroken(weeks, pool, named)
-  claim every at in pool.start..pool.end {
-    is_inside(weeks[at], named) == is_inside(weeks[pool.start], named)
-  }
-}
-
-proof fn no_neighbor_elsewhere(weeks: [Week], pool: Pool, named: WeekRange?) {
-  require linking.is_in_order(weeks)
-  require not is_joint(weeks, pool.start, named) and not is_joint(weeks, pool.end, named)
-  claim has_every_neighbor(weeks, pool, named)
 }
 
 pub spec fn is_under_rate(weeks: [Week], min_rate: Int) -> Bool {

@@ -1,8 +1,8 @@
 // Finds what could make a figure mislead, in records that were accepted.
 import ./expansion
 import ./linking { Repeat, Season, Week }
-import ./pooling
 import ./sheet { Problem }
+import ./splits
 import ./week_range { WeekRange }
 
 const oldest_likely_age = 8
@@ -11,7 +11,7 @@ const oldest_likely_age = 8
 pub fn of_season(season: Season, named: WeekRange?) -> List<Problem> {
   // The catches get one warning for each split, and no other.
   claim result.count(warning => warning.file is :catches)
-    == if named is some(range) { pooling.splits(season.weeks, range).size } else { 0 }
+    == if named is some(range) { splits.find(season.weeks, range).size } else { 0 }
 
   var found = of_ages(season.weeks) + season.repeats.map(of_repeat)
   if named is some(range) { found.append(of_splits(season.weeks, range)) }
@@ -40,13 +40,18 @@ fn of_ages(weeks: [Week]) -> List<Problem> {
 
 fn of_splits(weeks: [Week], range: WeekRange) -> List<Problem> {
   claim every warning in result { warning.file is :catches }
-  claim result.size == pooling.splits(weeks, range).size
+  claim result.size == splits.find(weeks, range).size
 
-  pooling.splits(weeks, range).map((fishery, split) => Problem {
+  splits.find(weeks, range).map((fishery, split) => Problem {
     file: :catches,
     line: split.line,
-    message: "--pool {range} is split for {fishery}: week {split.week} {split.cause.words}",
+    message: "--pool {range} is split for {fishery}: week {split.week} {words_for(split.cause)}",
   })
+}
+
+table words_for(cause: splits.Cause) -> Str {
+  :missing     => "is missing"
+  :not_sampled => "was not sampled"
 }
 
 fn of_repeat(repeat: Repeat) -> Problem {

@@ -1,6 +1,7 @@
 // Each kind of warning has its plain cases, and then a generator that tries it with every report.
 import csv
 import server/scenarios { CommandResult, run_command, write_file }
+import ./pooling
 import ./samples { recoveries_file }
 import ./tool {
   season_report, totals_report, with_tool, write_catches, write_recoveries, write_releases,

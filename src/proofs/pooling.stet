@@ -1,79 +1,15 @@
-// Lemmas that relate the splits of the range to the pools.
+// Lemmas that say which weeks a pool can hold.
 part of pooling
 
-// Whether the week at `at` and the one before it are both named weeks of the fishery, and can't
-// share a pool.
-spec fn is_break(weeks: [Week], at: Int, fishery: Fishery, range: WeekRange) -> Bool {
-  0 < at < weeks.size
-    and is_named_in(weeks[at - 1], fishery, range)
-    and is_named_in(weeks[at], fishery, range)
-    and not is_joint(weeks, at, range)
-}
-
-proof fn breaks_match_pools(
-  weeks: [Week],
-  pools: [Pool],
-  min_rate: Int,
-  fishery: Fishery,
-  range: WeekRange,
-) {
-  require linking.is_in_order(weeks), covers_once(pools, weeks.size)
-  require every pool in pools {
-    is_unbroken(weeks, pool, range) and is_finished(weeks, pool, min_rate, range)
-  }
-
-  claim are_one_pool(weeks, pools, fishery, range)
-    == every at in 1..weeks.size { not is_break(weeks, at, fishery, range) }
-
-  prove every at in 1..weeks.size {
-    if is_break(weeks, at, fishery, range) { not are_one_pool(weeks, pools, fishery, range) }
-  } by {
-    break_parts_pools(weeks, pools, at, fishery, range)
-  }
-
-  if every at in 1..weeks.size { not is_break(weeks, at, fishery, range) } {
-    prove every pool in pools { has_all_or_none(weeks, pool, fishery, range) } by {
-      pool_takes_all(weeks, pool, min_rate, fishery, range)
-    }
+pub proof fn pool_has_one_side(weeks: [Week], pool: Pool, named: WeekRange?) {
+  require pool.start < pool.end <= weeks.size, is_unbroken(weeks, pool, named)
+  claim every at in pool.start..pool.end {
+    is_inside(weeks[at], named) == is_inside(weeks[pool.start], named)
   }
 }
 
-proof fn has_pool(pools: [Pool], count: Int, at: Int) {
-  require covers_once(pools, count), 0 <= at < count
-  claim any pool in pools { pool.start <= at < pool.end }
-
-  last = pools.size - 1
-  if at < pools[last].start { has_pool(pools[..last], pools[last].start, at) }
-}
-
-proof fn break_parts_pools(
-  weeks: [Week],
-  pools: [Pool],
-  at: Int,
-  fishery: Fishery,
-  range: WeekRange,
-) {
-  require covers_once(pools, weeks.size), every pool in pools { is_unbroken(weeks, pool, range) }
-  require is_break(weeks, at, fishery, range)
-  claim not are_one_pool(weeks, pools, fishery, range)
-
-  has_pool(pools, weeks.size, at)
-}
-
-// A fishery's named weeks are next to each other in the list, so a pool could only part them at one
-// of its ends.
-proof fn pool_takes_all(
-  weeks: [Week],
-  pool: Pool,
-  min_rate: Int,
-  fishery: Fishery,
-  range: WeekRange,
-) {
-  require linking.is_in_order(weeks), is_unbroken(weeks, pool, range)
-  require is_finished(weeks, pool, min_rate, range)
-  require not is_break(weeks, pool.start, fishery, range),
-    not is_break(weeks, pool.end, fishery, range)
-  claim has_all_or_none(weeks, pool, fishery, range)
-
-  pool_has_one_side(weeks, pool, range)
+proof fn no_neighbor_elsewhere(weeks: [Week], pool: Pool, named: WeekRange?) {
+  require linking.is_in_order(weeks)
+  require not is_joint(weeks, pool.start, named) and not is_joint(weeks, pool.end, named)
+  claim has_every_neighbor(weeks, pool, named)
 }
