@@ -13,22 +13,19 @@ pub Stratum is Shown {
   fn text(self) -> Text { "{@species} in area {@area}, week {@week} of {@year}" }
 }
 
-// Whether this is the week after `other`, in the same area, species and year.
-pub fn Stratum.follows(self, other: Stratum) -> Bool {
-  @area == other.area
-    and @species == other.species
-    and @year == other.year
-    and @week == other.week + 1
-}
-
 // One species in one area in one year. No pool reaches beyond one of these.
-pub data Fishery { area: Text, species: Text, year: Year }
+pub data Fishery { area: Str, species: Str, year: Year }
 
 pub Fishery is Shown {
   fn text(self) -> Text { "{@species} in area {@area} in {@year}" }
 }
 
 pub fn Stratum.fishery(self) -> Fishery { Fishery { area: @area, species: @species, year: @year } }
+
+// Whether this is the week after `other`, in the same fishery.
+pub fn Stratum.follows(self, other: Stratum) -> Bool {
+  @fishery() == other.fishery() and @week == other.week + 1
+}
 
 // A group of young fish, of which the tagged ones all carry one code.
 pub data Release {
