@@ -141,24 +141,30 @@ fn ages_of(weeks: [WeekResult], is_thin: Bool) -> List<Age> {
 
   prove every share in shares_in(weeks) { rows.has(share.origin) }
   prove every origin, own in rows {
-    own.map(row => row.fish).map(fish => fish.ratio()) == fish_from(shares_in(weeks), origin)
+    own.map(row => row.fish.ratio()) == fish_from(shares_in(weeks), origin)
   } by {
     rows_are_shares(weekly, origin)
   }
 
   origins = rows.keys().sorted()
   prove every tag in tags_in(weeks) { origins.has(tag.origin) }
-  ages = origins.map(origin => Age {
-    origin,
-    total: Total {
-      fish: fraction.sum(rows[origin].map(row => row.fish)),
-      notes: note.of_percent_row(rows[origin].map(row => row.notes), tags[origin].size, is_thin),
-    },
-    evidence: evidence_of(tags[origin]),
-  })
-
+  ages = origins.map(origin => age_of(origin, rows[origin], tags[origin], is_thin))
   prove ages.map(age => age.origin) == origins
   ages
+}
+
+fn age_of(origin: Origin, rows: [HatcheryRow], tags: [ReadTag], is_thin: Bool) -> Age {
+  proved require every tag in tags { expansion.can_scale_up(tag.sample) }
+  claim result.origin == origin and is_evidence_of(result.evidence, tags)
+  claim is_total_of(result.total, rows.map(row => row.fish.ratio()))
+  claim result.total.notes.has(:thin) == is_thin
+
+  total = Total {
+    fish: fraction.sum(rows.map(row => row.fish)),
+    notes: note.of_percent_row(rows.map(row => row.notes), tags.size, is_thin),
+  }
+
+  Age { origin, total, evidence: evidence_of(tags) }
 }
 
 fn hatcheries_of(ages: [Age], is_thin: Bool) -> List<Hatchery> {
