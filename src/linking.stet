@@ -2,8 +2,8 @@
 part proofs/linking
 
 import ./names
-import ./records { Catch, Count, Records, Recovery, Refusal, Release, Stratum }
-import ./sheet { Mistake, Problem }
+import ./problem { Mistake, Problem, Refusal }
+import ./records { Catch, Count, Records, Recovery, Release, Stratum }
 
 // A tag has no release if it couldn't be read.
 pub data Tag { id: Text, release: Frozen<Release>? }

@@ -7,9 +7,9 @@ import system
 import ./expansion
 import ./linking
 import ./pooling
+import ./problem { FileKind, Problem, Refusal }
 import ./records
 import ./report
-import ./sheet
 import ./summary
 import ./warnings
 import ./week_range { WeekRange }
@@ -34,7 +34,7 @@ Options is cli.Cli {
   pool as "--pool FIRST-LAST"
 }
 
-fn Options.file(self, kind: sheet.Kind) -> cli.File {
+fn Options.file(self, kind: FileKind) -> cli.File {
   match kind {
     :releases => @releases
     :catches => @catches
@@ -71,7 +71,7 @@ fn read_season(options: Options) -> linking.Season {
   )
 }
 
-fn message_of(problem: sheet.Problem, options: Options) -> Text {
+fn message_of(problem: Problem, options: Options) -> Text {
   other = problem.other else return problem.message
   "{problem.message} at {options.file(other.file).text()}:{other.line}"
 }
@@ -130,7 +130,7 @@ fn main() -> u8 {
   season = read_season(options) catch e {
     match e {
       io.Error(error) => return io.report(2, "expand-tags: {error}")
-      records.Refusal(refusal) => {
+      Refusal(refusal) => {
         for problem in refusal.problems {
           log_at(options.file(problem.file), problem.line, message_of(problem, options))
         }

@@ -1,6 +1,6 @@
 // Finds names that were typed in two ways, which would otherwise count as two.
+import ./problem { Place, Problem }
 import ./records { Records }
-import ./sheet { Place, Problem }
 
 // Each kind has its column's name. Names of different kinds never clash.
 pub type NameKind = recovery_id | area | species | hatchery | tag_code

@@ -1,5 +1,6 @@
 // The three kinds of record, and the checks that need only one row.
-import ./sheet { Mistake, Problem, Row }
+import ./problem { Mistake, Problem, Refusal }
+import ./sheet { Row }
 
 pub type Count = Int where it >= 0
 pub type Year = Int where 1000 <= it <= 9999   // A year of two digits would give absurd ages.
@@ -49,9 +50,6 @@ pub data Catch { line: Int, stratum: Stratum, caught: Count, sampled: Count }
 pub data Recovery { line: Int, id: Text, stratum: Stratum, tag_code: Text?, ignored_cells: Text }
 
 pub data Records { releases: List<Release>, catches: List<Catch>, recoveries: List<Recovery> }
-
-// Why the records give no estimates.
-pub data Refusal { problems: List<Problem> }
 
 pub fn parse(releases: Str, catches: Str, recoveries: Str) -> Records {
   var problems = List<Problem>()

@@ -1,6 +1,6 @@
 // Builds the three files for other modules' tests.
+import ./problem { Problem, Refusal }
 import ./records { Records }
-import ./sheet { Problem }
 
 pub const spans_lines =
   "a cell must stay on one line, but a quote in this row takes in a line break"
@@ -22,7 +22,7 @@ pub fn records_of(releases: [Text] = [], catches: [Text] = [], recoveries: [Text
 }
 
 // Returns a line for each reason that `attempt` refuses its records.
-pub fn problems_of<T>(attempt: fn() -> T fails records.Refusal) -> List<Text> {
+pub fn problems_of<T>(attempt: fn() -> T fails Refusal) -> List<Text> {
   _ = attempt() catch refusal { return refusal.problems.map(describe) }
   []
 }

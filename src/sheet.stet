@@ -1,17 +1,7 @@
 // Reads a delimited file as people keep one, and notes each line that is wrong.
 import csv
 import unicode
-
-pub type Kind = releases | catches | recoveries
-
-pub data Place { file: Kind, line: Int }
-
-// Something to mend, on a line of one of the three files. If it's at odds with a line that may be
-// in another file, that's `other`, to be named after the message.
-pub data Problem { file: Kind, line: Int, message: Text, other: Place? = none }
-
-// What is wrong with one row.
-pub data Mistake { message: Text }
+import ./problem { FileKind, Mistake, Problem }
 
 // `ignored` has the positions of the columns that aren't read.
 pub type Row { names: [Text], ignored: [Int], reader: read csv.Reader }
@@ -66,7 +56,7 @@ pub fn Row.number(self, column: Str, low: Int, high: Int = Int.max_value()) -> I
 // Returns what `parse` makes of each row, and adds a problem for each row that it refuses.
 // `columns` are the ones that `parse` reads. They may be in any order, among others.
 pub fn read_rows<T: Owned>(
-  file: Kind,
+  file: FileKind,
   text: Str,
   columns: [Str],
   edit problems: List<Problem>,
