@@ -4,20 +4,23 @@ import unicode
 import ./problem { FileKind, Mistake, Problem }
 
 // `ignored` has the positions of the columns that aren't read.
-pub type Row { names: [Text], ignored: [Int], reader: read csv.Reader }
+type Header { names: List<Text>, ignored: List<Int> }
+
+pub type Row { header: read Header, reader: read csv.Reader }
 
 pub fn Row.line(self) -> Int { @reader.line }
 
 // Returns a cell without the spaces around it.
 pub fn Row.cell(self, column: Str) -> Str {
-  at = @names.find_where(name => name == column) else panic("`read_rows` checked the header")
+  at = @header.names.find_where(name => name == column)
+    else panic("`read_header` checked the header")
   unicode.trim(@reader.row[at])
 }
 
 // Returns the ignored cells without the spaces around them, one on each line. No cell spans lines,
 // so two rows give the same text only if each of those cells is the same.
 pub fn Row.ignored_cells(self) -> Text {
-  @ignored.map(at => unicode.trim(@reader.row[at])).join("\n")
+  @header.ignored.map(at => unicode.trim(@reader.row[at])).join("\n")
 }
 
 // A blank is never taken for a value.
@@ -53,6 +56,9 @@ pub fn Row.number(self, column: Str, low: Int, high: Int = Int.max_value()) -> I
   fail Mistake { message: "{column} should be a whole number from {low} to {high}, not \"{cell}\"" }
 }
 
+// Why the rest of a file can't be read. After a Mistake, the next row still can.
+data Unreadable { message: Text }
+
 // Returns what `parse` makes of each row, and adds a problem for each row that it refuses.
 // `columns` are the ones that `parse` reads. They may be in any order, among others.
 pub fn read_rows<T: Owned>(
@@ -64,49 +70,50 @@ pub fn read_rows<T: Owned>(
 ) -> List<T> {
   var records = List<T>(), reader = csv.reader(text, separator_of(text, columns))
   {
-    names = read_header(edit reader)
-    fault: Text? = if spans_lines(reader.row) {
-      one_line_rule
-    } else {
-      header_mistake(names, columns)
-    }
-
-    if fault is some(message) {
-      problems.push(Problem { file, line: reader.line, message })
-      return records
-    }
-
-    var ignored = List<Int>()
-    for at, name in names {
-      if not columns.has(name) { ignored.push(at) }
-    }
-
+    header = read_header(edit reader, columns)
     while next_row(edit reader) {
-      if spans_lines(reader.row) {
-        problems.push(Problem { file, line: reader.line, message: one_line_rule })
-        continue
-      }
-
-      if reader.row.size != names.size {
-        message = "a row has a different number of cells than the header"
-        problems.push(Problem { file, line: reader.line, message })
-        break
-      }
-
-      record = parse(Row { names, ignored, reader }) catch Mistake(mistake) {
+      record = parse(row_of(reader, header)) catch Mistake(mistake) {
         problems.push(Problem { file, line: reader.line, message: mistake.message })
         continue
       }
 
       records.push(record)
     }
-  } catch csv.ParseError(error) {
-    // If an earlier quote ran on into the line that broke, that's the one to mend.
-    message: Text = if error.line > reader.line { one_line_rule } else { "{error.kind.message()}" }
-    problems.push(Problem { file, line: reader.line, message })
+  } catch Unreadable(rest) {
+    problems.push(Problem { file, line: reader.line, message: rest.message })
   }
 
   records
+}
+
+fn read_header(edit reader: csv.Reader, columns: [Str]) -> Header {
+  names = read_names(edit reader)
+  if spans_lines(reader.row) { fail Unreadable { message: one_line_rule } }
+  if columns.any(column => names.count(name => name == column) > 1) {
+    fail Unreadable { message: "two columns have the same name" }
+  }
+
+  missing = columns.filter(column => not names.any(name => name == column))
+  if not missing.is_empty() {
+    fail Unreadable { message: "the header lacks {missing.join(", ")}" }
+  }
+
+  var ignored = List<Int>()
+  for at, name in names {
+    if not columns.has(name) { ignored.push(at) }
+  }
+
+  Header { names, ignored }
+}
+
+// Returns the row that the reader is at, if its cells are on one line and fit the header.
+fn row_of(reader: csv.Reader, header: Header) -> Row {
+  if spans_lines(reader.row) { fail Mistake { message: one_line_rule } }
+  if reader.row.size != header.names.size {
+    fail Unreadable { message: "a row has a different number of cells than the header" }
+  }
+
+  Row { header, reader }
 }
 
 // Returns the separator with which the header names the most of `columns`. The library's guess
@@ -121,11 +128,11 @@ fn columns_named(text: Str, separator: csv.Separator, columns: [Str]) -> Int {
   var reader = csv.reader(text, separator)
 
   // With the wrong separator, a header's quotes are out of place.
-  names = read_header(edit reader) catch csv.ParseError(_) { return 0 }
+  names = read_names(edit reader) catch Unreadable(_) { return 0 }
   columns.count(column => names.any(name => name == column))
 }
 
-fn read_header(edit reader: csv.Reader) -> List<Text> {
+fn read_names(edit reader: csv.Reader) -> List<Text> {
   if not next_row(edit reader) { return [] }
   reader.row.map(name => unicode.trim(name).lower_ascii())
 }
@@ -133,7 +140,7 @@ fn read_header(edit reader: csv.Reader) -> List<Text> {
 // Moves to the next row that isn't blank. Spreadsheets save a cleared row as a line of separators.
 // A row that spans lines isn't blank, since ditto marks between tabs would look like one.
 fn next_row(edit reader: csv.Reader) -> Bool {
-  while reader.next() {
+  while advance(edit reader) {
     is_blank = reader.row.all(cell => unicode.trim(cell).is_empty())
     if not is_blank or spans_lines(reader.row) { return true }
   }
@@ -141,13 +148,13 @@ fn next_row(edit reader: csv.Reader) -> Bool {
   false
 }
 
-fn header_mistake(names: [Text], columns: [Str]) -> Text? {
-  if columns.any(column => names.count(name => name == column) > 1) {
-    return "two columns have the same name"
+// Moves to the next row, blank or not, and says what's wrong if its quotes are broken.
+fn advance(edit reader: csv.Reader) -> Bool {
+  reader.next() catch error {
+    // If an earlier quote ran on into the line that broke, that's the one to mend.
+    message: Text = if error.line > reader.line { one_line_rule } else { "{error.kind.message()}" }
+    fail Unreadable { message }
   }
-
-  missing = columns.filter(column => not names.any(name => name == column))
-  if missing.is_empty() { none } else { "the header lacks {missing.join(", ")}" }
 }
 
 // Two stray quotes, such as ditto marks, turn the lines between them into one cell. That's valid
