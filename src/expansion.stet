@@ -183,7 +183,7 @@ fn expand_pool(weeks: [Week], min_rate: Percent) -> List<WeekResult> {
   proof read_tags_are_counted(weeks)
   prove is_sample_of(sample, weeks, min_rate)
 
-  proof releases_are_shared(weeks)
+  proof releases_are_one_per_code(weeks)
   groups = groups_of(releases, weeks[0].stratum.year)
   prove every group in groups {
     group.tags == weeks.sum(week => tags_from(week, group.origin))
@@ -222,7 +222,7 @@ pub fn origin_of(release: Release, year: Year) -> Origin {
 
 // `releases` has an item for each tag that was read.
 fn groups_of(releases: [Frozen<Release>], year: Year) -> List<Frozen<Group>> {
-  proved require share_releases(releases)
+  proved require are_one_per_code(releases)
   claim result.all_distinct(group => group.origin)
   claim result.sum(group => group.tags) == releases.size
   claim every group in result { is_group_in(group.value, releases, year) }
@@ -247,7 +247,7 @@ fn groups_of(releases: [Frozen<Release>], year: Year) -> List<Frozen<Group>> {
       release => origin_of(release.value, year) == origin,
       release => is_from(release.value, origin, year),
     )
-    prove share_releases(members)
+    prove are_one_per_code(members)
     codes = codes_of(members)
     prove are_codes_in(codes, members)
     proof codes_count_in_pool(codes, members, releases, origin, year)
@@ -260,7 +260,7 @@ fn groups_of(releases: [Frozen<Release>], year: Year) -> List<Frozen<Group>> {
 
 // `releases` has an item for each of a group's tags.
 fn codes_of(releases: [Frozen<Release>]) -> List<CodeCount> {
-  proved require share_releases(releases)
+  proved require are_one_per_code(releases)
   claim are_codes_in(result, releases)
 
   by_code = releases.group_by(release => release.tag_code)
@@ -290,7 +290,7 @@ fn codes_of(releases: [Frozen<Release>]) -> List<CodeCount> {
 fn mean_factor(codes: [CodeCount], tags: Size) -> Fraction {
   claim is_mean_factor(result, codes, tags)
 
-  fish = codes.map(fish_of)
+  fish = codes.map(fish_of_code)
   total = fraction.sum(fish)
   proof fraction.sum_matches(total, fish, codes.map(code => fish_for(code)))
   share = Fraction.of(1, tags)
@@ -300,7 +300,7 @@ fn mean_factor(codes: [CodeCount], tags: Size) -> Fraction {
   mean
 }
 
-fn fish_of(code: CodeCount) -> Fraction {
+fn fish_of_code(code: CodeCount) -> Fraction {
   claim result.is_ratio(fish_for(code))
 
   release_factor(code.release.value).times(Fraction.of(code.tags))

@@ -140,8 +140,8 @@ fn season_cells(
     ]
   }
 
-  var place: List<Text> = [block.place.species, "{block.place.year}"]
-  if block.place.area is some(area) { place.insert(0, area) }
+  var place: List<Text> = [block.key.species, "{block.key.year}"]
+  if block.key.area is some(area) { place.insert(0, area) }
   place
     + source.cells()
     + [style.fish(total.fish)]

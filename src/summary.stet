@@ -9,8 +9,8 @@ import ./records { Release, Year }
 // Whether each area has blocks of its own, or the areas are added up.
 pub type Areas = apart | together
 
-// There's no area if the areas are added up.
-pub data Place { area: Text?, species: Text, year: Year }
+// What a block is for. There's no area if the areas are added up.
+pub data BlockKey { area: Text?, species: Text, year: Year }
 
 // The fish in a row of the summary, and that row's notes.
 pub data Total { fish: Fraction, notes: List<Note> }
@@ -24,7 +24,7 @@ pub data Hatchery { name: Text, ages: List<Age>, total: Total, evidence: Evidenc
 // `known` is the catch that isn't unknown, and `evidence` is all of the block's read tags. A total
 // is none if there are no weekly rows to sum.
 pub data Block {
-  place: Place,
+  key: BlockKey,
   caught: i128,
   sampled: i128,
   known: i128,
@@ -47,52 +47,52 @@ pub fn summarize(weeks: [WeekResult], areas: Areas) -> List<Block> {
   proved require every week in weeks { expansion.adds_up(week.outcome, week.caught) }
 
   // Each week is in exactly one block, and each block has a week.
-  claim result.all_distinct(block => block.place)
+  claim result.all_distinct(block => block.key)
   claim every week in weeks {
-    any block in result { is_in(week, block.place, areas) }
+    any block in result { is_in(week, block.key, areas) }
   }
 
   claim every block in result {
-    any week in weeks { is_in(week, block.place, areas) }
+    any week in weeks { is_in(week, block.key, areas) }
   }
 
   // Each read tag counts once in the tags and variance of its hatchery and age, and of its block.
   claim every block in result {
-    counts_tags(block, tags_in(weeks_in(weeks, block.place, areas)))
+    counts_tags(block, tags_in(weeks_in(weeks, block.key, areas)))
   }
 
   // Each row sums its own weekly rows, and no fish is lost or made up.
-  claim every block in result { sums_fish(block, weeks_in(weeks, block.place, areas)) }
-  claim every block in result { adds_up(block) }
+  claim every block in result { sums_fish(block, weeks_in(weeks, block.key, areas)) }
+  claim every block in result { comes_to_catch(block) }
 
   // Every row with a percent says `thin` if any of its block's known catch is, and none does
   // otherwise.
-  claim every block in result { marks_thin(block, weeks_in(weeks, block.place, areas)) }
+  claim every block in result { marks_thin(block, weeks_in(weeks, block.key, areas)) }
 
-  by_place = weeks.group_by(week => place_of(week, areas))
-  places = by_place.keys().sorted_by(place => (place.area else "", place.species, place.year))
-  prove every place in places { by_place[place] == weeks_in(weeks, place, areas) } by {
-    filter_same(weeks, week => place_of(week, areas) == place, week => is_in(week, place, areas))
+  by_key = weeks.group_by(week => key_of(week, areas))
+  keys = by_key.keys().sorted_by(key => (key.area else "", key.species, key.year))
+  prove every key in keys { by_key[key] == weeks_in(weeks, key, areas) } by {
+    filter_same(weeks, week => key_of(week, areas) == key, week => is_in(week, key, areas))
   }
 
-  places.map(place => block_of(place, by_place[place]))
+  keys.map(key => block_of(key, by_key[key]))
 }
 
-fn place_of(week: WeekResult, areas: Areas) -> Place {
-  Place {
+fn key_of(week: WeekResult, areas: Areas) -> BlockKey {
+  BlockKey {
     area: if areas is :apart { week.stratum.area } else { none },
     species: week.stratum.species,
     year: week.stratum.year,
   }
 }
 
-fn block_of(place: Place, weeks: [WeekResult]) -> Block {
+fn block_of(key: BlockKey, weeks: [WeekResult]) -> Block {
   proved require every week in weeks { expansion.has_rows_for_tags(week) }
   proved require every week in weeks { expansion.adds_up(week.outcome, week.caught) }
-  claim result.place == place
+  claim result.key == key
   claim counts_tags(result, tags_in(weeks))
   claim sums_fish(result, weeks)
-  claim adds_up(result)
+  claim comes_to_catch(result)
   claim marks_thin(result, weeks)
 
   is_thin = note.is_block_thin(weeks)
@@ -102,7 +102,7 @@ fn block_of(place: Place, weeks: [WeekResult]) -> Block {
   proof ages_are_kept(hatcheries, ages)
   proof evidence_adds_up(evidence, hatcheries, ages, tags_in(weeks))
   block = Block {
-    place,
+    key,
     caught: weeks.sum(week => i128(week.caught)),
     sampled: weeks.sum(week => i128(week.sampled)),
     known: weeks.sum(week => if week.outcome is :unknown(_) { 0 } else { i128(week.caught) }),
@@ -125,10 +125,10 @@ fn ages_of(weeks: [WeekResult], is_thin: Bool) -> List<Age> {
   }
 
   claim every age in result {
-    is_evidence_of(age.evidence, tags_from(tags_in(weeks), age.origin))
+    is_evidence_of(age.evidence, tags_with_origin(tags_in(weeks), age.origin))
   }
 
-  claim are_ages_of(result, shares_in(weeks))
+  claim are_ages_of(result, credits_in(weeks))
   claim every age in result { age.total.notes.has(:thin) == is_thin }
 
   weekly = hatchery_rows(weeks)
@@ -139,11 +139,11 @@ fn ages_of(weeks: [WeekResult], is_thin: Bool) -> List<Age> {
     every tag in own { expansion.can_scale_up(tag.sample) }
   }
 
-  prove every share in shares_in(weeks) { rows.has(share.origin) }
+  prove every credit in credits_in(weeks) { rows.has(credit.origin) }
   prove every origin, own in rows {
-    own.map(row => row.fish.ratio()) == fish_from(shares_in(weeks), origin)
+    own.map(row => row.fish.ratio()) == credited_to(credits_in(weeks), origin)
   } by {
-    rows_are_shares(weekly, origin)
+    rows_are_credits(weekly, origin)
   }
 
   origins = rows.keys().sorted()
@@ -201,11 +201,11 @@ fn hatchery_of(name: Str, ages: [Age], is_thin: Bool) -> Hatchery {
 data HatcheryRow { origin: Origin, fish: Fraction, notes: List<Note> }
 
 fn hatchery_rows(weeks: [WeekResult]) -> List<HatcheryRow> {
-  claim result.map(row => share_of(row)) == shares_in(weeks)
+  claim result.map(row => credit_of(row)) == credits_in(weeks)
 
   var rows = List<HatcheryRow>()
   for at, week in weeks {
-    invariant rows.map(row => share_of(row)) == shares_in(weeks[..at])
+    invariant rows.map(row => credit_of(row)) == credits_in(weeks[..at])
 
     notes = note.of_week(week)
     own = week.estimates()
@@ -275,7 +275,7 @@ fn variance_of(tag: ReadTag) -> Fraction {
   proved require expansion.can_scale_up(tag.sample)
   claim result.ratio().matches(tag_variance(tag)) and result.top() >= 0
 
-  fish = fish_of(tag)
+  fish = fish_per_tag(tag)
   one = Fraction.of(1)
   others = fish.minus(one)
   variance = fish.times(others)
@@ -286,7 +286,7 @@ fn variance_of(tag: ReadTag) -> Fraction {
   variance
 }
 
-fn fish_of(tag: ReadTag) -> Fraction {
+fn fish_per_tag(tag: ReadTag) -> Fraction {
   claim result.is_ratio(tag_fish(tag))
 
   Sample { caught, sampled, tags_found, tags_read, .. } = tag.sample
@@ -312,24 +312,24 @@ fn combined(parts: [Evidence]) -> Evidence {
   Evidence { tags: parts.sum(one => one.tags), variance }
 }
 
-pub spec fn is_in(week: WeekResult, place: Place, areas: Areas) -> Bool {
-  place.species == week.stratum.species
-    and place.year == week.stratum.year
-    and if areas is :apart { place.area == week.stratum.area } else { place.area is none }
+pub spec fn is_in(week: WeekResult, key: BlockKey, areas: Areas) -> Bool {
+  key.species == week.stratum.species
+    and key.year == week.stratum.year
+    and if areas is :apart { key.area == week.stratum.area } else { key.area is none }
 }
 
-pub spec fn weeks_in(weeks: [WeekResult], place: Place, areas: Areas) -> [WeekResult] {
-  weeks.filter(week => is_in(week, place, areas))
+pub spec fn weeks_in(weeks: [WeekResult], key: BlockKey, areas: Areas) -> [WeekResult] {
+  weeks.filter(week => is_in(week, key, areas))
 }
 
-// The fish in one of the weekly report's rows for a hatchery and age.
-spec data Share { origin: Origin, fish: Ratio }
+// The fish that one row of the weekly report credits to a hatchery and age.
+spec data Credit { origin: Origin, fish: Ratio }
 
-spec fn shares_of(week: WeekResult) -> [Share] {
-  week.estimates().map(found => Share { origin: found.group.origin, fish: found.fish.ratio() })
+spec fn credits_of(week: WeekResult) -> [Credit] {
+  week.estimates().map(found => Credit { origin: found.group.origin, fish: found.fish.ratio() })
 }
 
-spec fn shares_in(weeks: [WeekResult]) -> [Share] { weeks.flat_map(week => shares_of(week)) }
+spec fn credits_in(weeks: [WeekResult]) -> [Credit] { weeks.flat_map(week => credits_of(week)) }
 
 spec fn tags_in(weeks: [WeekResult]) -> [ReadTag] {
   weeks.flat_map(week => week.releases.map(release => ReadTag {
@@ -339,7 +339,7 @@ spec fn tags_in(weeks: [WeekResult]) -> [ReadTag] {
   }))
 }
 
-spec fn tags_from(tags: [ReadTag], origin: Origin) -> [ReadTag] {
+spec fn tags_with_origin(tags: [ReadTag], origin: Origin) -> [ReadTag] {
   tags.filter(tag => tag.origin == origin)
 }
 
@@ -391,12 +391,14 @@ spec fn counts_tags(block: Block, tags: [ReadTag]) -> Bool {
     and is_evidence_of(block.evidence, tags)
     and every hatchery in block.hatcheries {
       is_combined(hatchery.evidence, hatchery.ages.map(age => age.evidence))
-        and every age in hatchery.ages { is_evidence_of(age.evidence, tags_from(tags, age.origin)) }
+        and every age in hatchery.ages {
+          is_evidence_of(age.evidence, tags_with_origin(tags, age.origin))
+        }
     }
 }
 
-spec fn fish_from(shares: [Share], origin: Origin) -> [Ratio] {
-  shares.filter(share => share.origin == origin).map(share => share.fish)
+spec fn credited_to(credits: [Credit], origin: Origin) -> [Ratio] {
+  credits.filter(credit => credit.origin == origin).map(credit => credit.fish)
 }
 
 spec fn unassigned_in(weeks: [WeekResult]) -> [Ratio] {
@@ -428,16 +430,16 @@ spec fn sums_fish(block: Block, weeks: [WeekResult]) -> Bool {
       == weeks.sum(week => if week.outcome is :estimated(_, _) { week.caught } else { 0 })
     and is_total_if_any(block.unassigned, unassigned_in(weeks))
     and is_total_if_any(block.unknown, unknown_in(weeks))
-    and (every share in shares_in(weeks) { has_age(block.hatcheries, share.origin) })
+    and (every credit in credits_in(weeks) { has_age(block.hatcheries, credit.origin) })
     and every hatchery in block.hatcheries {
       is_total_of(hatchery.total, fish_by_age(hatchery)) and every age in hatchery.ages {
-        is_total_of(age.total, fish_from(shares_in(weeks), age.origin))
+        is_total_of(age.total, credited_to(credits_in(weeks), age.origin))
       }
     }
 }
 
 // Whether the rows for each hatchery and age, and those for the rest, come to exactly the catch.
-spec fn adds_up(block: Block) -> Bool {
+spec fn comes_to_catch(block: Block) -> Bool {
   sum_of(block.hatcheries.map(hatchery => sum_of(fish_by_age(hatchery))))
     .plus(fish_in(block.unassigned))
     .plus(fish_in(block.unknown))

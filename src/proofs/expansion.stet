@@ -53,7 +53,7 @@ proof fn pool_has_one_year(weeks: [Week], pool: Pool, named: WeekRange?) {
 }
 
 // Whether releases with the same code are the same release.
-spec fn share_releases(releases: [Frozen<Release>]) -> Bool {
+spec fn are_one_per_code(releases: [Frozen<Release>]) -> Bool {
   every first in releases {
     every second in releases {
       if first.tag_code == second.tag_code { first == second }
@@ -71,9 +71,9 @@ spec fn are_codes_in(codes: [CodeCount], releases: [Frozen<Release>]) -> Bool {
     and every code in codes { is_code_in(code, releases) }
 }
 
-proof fn releases_are_shared(weeks: [Week]) {
+proof fn releases_are_one_per_code(weeks: [Week]) {
   require linking.has_one_release_per_code(weeks)
-  claim share_releases(releases_in(weeks))
+  claim are_one_per_code(releases_in(weeks))
 }
 
 // All of a release's tags are in one group, so its count there is its count in the pool.

@@ -20,23 +20,25 @@ proof fn ages_are_kept(hatcheries: [Hatchery], ages: [Age]) {
   }
 }
 
-spec fn share_of(row: HatcheryRow) -> Share { Share { origin: row.origin, fish: row.fish.ratio() } }
+spec fn credit_of(row: HatcheryRow) -> Credit {
+  Credit { origin: row.origin, fish: row.fish.ratio() }
+}
 
 proof fn tags_are_in_rows(weeks: [WeekResult]) {
   require every week in weeks { expansion.has_rows_for_tags(week) }
   claim every tag in tags_in(weeks) { expansion.can_scale_up(tag.sample) }
   claim every tag in tags_in(weeks) {
-    any share in shares_in(weeks) { share.origin == tag.origin }
+    any credit in credits_in(weeks) { credit.origin == tag.origin }
   }
 
   if weeks.last() is some(last) {
     earlier = weeks[..weeks.size - 1]
     tags_are_in_rows(earlier)
     prove every tag in tags_in([last]) {
-      any share in shares_of(last) { share.origin == tag.origin }
+      any credit in credits_of(last) { credit.origin == tag.origin }
     }
 
-    prove shares_in(weeks) == shares_in(earlier) + shares_of(last)
+    prove credits_in(weeks) == credits_in(earlier) + credits_of(last)
   }
 }
 
@@ -73,7 +75,10 @@ proof fn evidence_adds_up(
     any age in ages { age.origin == tag.origin }
   }
 
-  require every age in ages { is_evidence_of(age.evidence, tags_from(tags, age.origin)) }
+  require every age in ages {
+    is_evidence_of(age.evidence, tags_with_origin(tags, age.origin))
+  }
+
   claim is_evidence_of(evidence, tags)
 
   names = hatcheries.map(hatchery => hatchery.name)
@@ -133,35 +138,35 @@ proof fn counts_add_up<T: Exact, K: Exact + Equal>(
   }
 }
 
-spec fn are_ages_of(ages: [Age], shares: [Share]) -> Bool {
-  (every share in shares {
-    any age in ages { age.origin == share.origin }
-  }) and every age in ages { is_total_of(age.total, fish_from(shares, age.origin)) }
+spec fn are_ages_of(ages: [Age], credits: [Credit]) -> Bool {
+  (every credit in credits {
+    any age in ages { age.origin == credit.origin }
+  }) and every age in ages { is_total_of(age.total, credited_to(credits, age.origin)) }
 }
 
-proof fn rows_are_shares(rows: [HatcheryRow], origin: Origin) {
+proof fn rows_are_credits(rows: [HatcheryRow], origin: Origin) {
   claim rows.filter(row => row.origin == origin).map(row => row.fish.ratio())
-    == fish_from(rows.map(row => share_of(row)), origin)
+    == credited_to(rows.map(row => credit_of(row)), origin)
 
-  if rows.size > 0 { rows_are_shares(rows[..rows.size - 1], origin) }
+  if rows.size > 0 { rows_are_credits(rows[..rows.size - 1], origin) }
 }
 
 proof fn fish_add_up(block: Block, ages: [Age], weeks: [WeekResult]) {
   require every week in weeks { expansion.adds_up(week.outcome, week.caught) }
   require are_hatcheries_of(block.hatcheries, ages), ages.all_distinct(age => age.origin)
-  require are_ages_of(ages, shares_in(weeks)), block.caught == weeks.sum(week => week.caught)
+  require are_ages_of(ages, credits_in(weeks)), block.caught == weeks.sum(week => week.caught)
   require is_total_if_any(block.unassigned, unassigned_in(weeks))
   require is_total_if_any(block.unknown, unknown_in(weeks))
-  claim adds_up(block)
+  claim comes_to_catch(block)
 
   names = block.hatcheries.map(hatchery => hatchery.name)
   origins = ages.map(age => age.origin)
   by_hatchery = block.hatcheries.map(hatchery => sum_of(fish_by_age(hatchery)))
   by_age = ages.map(age => age.total.fish.ratio())
   fraction.totals_add_up(
-    shares_in(weeks),
-    share => share.origin,
-    share => share.fish,
+    credits_in(weeks),
+    credit => credit.origin,
+    credit => credit.fish,
     origins,
     by_age,
   )
@@ -174,12 +179,12 @@ proof fn fish_add_up(block: Block, ages: [Age], weeks: [WeekResult]) {
   )
 
   credited = sum_of(by_hatchery)
-  (shares, unassigned, unknown) =
+  (credits, unassigned, unknown) =
     (credited_in(weeks), sum_of(unassigned_in(weeks)), sum_of(unknown_in(weeks)))
-  fraction.matches_chain(credited, sum_of(by_age), shares)
-  fraction.additions_match(credited, shares, fish_in(block.unassigned), unassigned)
+  fraction.matches_chain(credited, sum_of(by_age), credits)
+  fraction.additions_match(credited, credits, fish_in(block.unassigned), unassigned)
   known = credited.plus(fish_in(block.unassigned))
-  fraction.additions_match(known, shares.plus(unassigned), fish_in(block.unknown), unknown)
+  fraction.additions_match(known, credits.plus(unassigned), fish_in(block.unknown), unknown)
   weeks_add_up(weeks)
   fraction.matches_chain(known.plus(fish_in(block.unknown)), fish_of_weeks(weeks), Ratio {
     top: block.caught,
@@ -188,7 +193,7 @@ proof fn fish_add_up(block: Block, ages: [Age], weeks: [WeekResult]) {
 }
 
 spec fn credited_in(weeks: [WeekResult]) -> Ratio {
-  sum_of(shares_in(weeks).map(share => share.fish))
+  sum_of(credits_in(weeks).map(credit => credit.fish))
 }
 
 spec fn fish_of_weeks(weeks: [WeekResult]) -> Ratio {
@@ -217,7 +222,7 @@ proof fn week_adds_up(week: WeekResult) {
   require expansion.adds_up(week.outcome, week.caught)
   claim fish_of_weeks([week]).matches(Ratio { top: week.caught, bottom: 1 })
 
-  prove shares_in([week]).map(share => share.fish)
+  prove credits_in([week]).map(credit => credit.fish)
     == week.estimates().map(found => found.fish).map(fish => fish.ratio())
 
   if week.outcome is :estimated(_, fish) {
@@ -229,12 +234,12 @@ proof fn weeks_join(first: [WeekResult], second: [WeekResult]) {
   claim fish_of_weeks(first + second) == fish_of_weeks(first).plus(fish_of_weeks(second))
 
   both = first + second
-  prove shares_in(both).map(share => share.fish)
-    == shares_in(first).map(share => share.fish) + shares_in(second).map(share => share.fish)
+  prove credits_in(both).map(credit => credit.fish)
+    == credits_in(first).map(credit => credit.fish) + credits_in(second).map(credit => credit.fish)
   prove unknown_in(both) == unknown_in(first) + unknown_in(second)
   fraction.sums_join(
-    shares_in(first).map(share => share.fish),
-    shares_in(second).map(share => share.fish),
+    credits_in(first).map(credit => credit.fish),
+    credits_in(second).map(credit => credit.fish),
   )
   fraction.sums_join(unknown_in(first), unknown_in(second))
   fraction.pairs_regroup(
