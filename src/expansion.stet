@@ -18,6 +18,20 @@ pub data Sample {
   is_thin: Bool,
 }
 
+// How many fish were caught for each one that was sampled.
+pub fn Sample.sample_factor(self) -> Fraction {
+  claim result.equals(@caught, @sampled)
+
+  Fraction.of(@caught, @sampled)
+}
+
+// How many tags were found for each one that was read.
+pub fn Sample.read_factor(self) -> Fraction {
+  claim result.equals(@tags_found, @tags_read)
+
+  Fraction.of(@tags_found, @tags_read)
+}
+
 pub data Origin { hatchery: Text, age: Int }
 pub Origin is Ordered
 
@@ -346,8 +360,8 @@ fn estimate(group: Frozen<Group>, sample: Sample, week: Week, week_tags: Size) -
   claim result.group == group
   claim result.week_tags == week_tags and is_scaled(result, sample, week)
 
-  sample_factor = Fraction.of(sample.caught, sample.sampled)
-  read_factor = Fraction.of(sample.tags_found, sample.tags_read)
+  sample_factor = sample.sample_factor()
+  read_factor = sample.read_factor()
 
   // The pool's inspected fish go by where the group's tags were found, and the rest by uninspected
   // catch. Both parts are multiplied by the group's tags, to keep them whole.

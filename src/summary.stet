@@ -286,16 +286,19 @@ fn variance_of(tag: ReadTag) -> Fraction {
   variance
 }
 
+// Returns the fish that one tag stands for, which README.md calls w.
 fn fish_per_tag(tag: ReadTag) -> Fraction {
   claim result.is_ratio(tag_fish(tag))
 
-  Sample { caught, sampled, tags_found, tags_read, .. } = tag.sample
-  sample_factor = Fraction.of(caught, sampled)
-  read_factor = Fraction.of(tags_found, tags_read)
+  sample = tag.sample
+  pool_factor = sample.sample_factor().times(sample.read_factor())
   release_factor = expansion.release_factor(tag.release.value)
-  pool_factor = sample_factor.times(read_factor)
   fish = pool_factor.times(release_factor)
-  spec per_read = Ratio { top: caught * tags_found, bottom: sampled * tags_read }
+  spec per_read = Ratio {
+    top: sample.caught * sample.tags_found,
+    bottom: sample.sampled * sample.tags_read,
+  }
+
   spec released = tag.release.tagged + tag.release.untagged
   proof ratios_multiply(pool_factor, release_factor, fish, per_read, released, tag.release.tagged)
   fish
