@@ -17,6 +17,7 @@ pub fn of_season(season: Season, named: WeekRange?) -> List<Warning> {
     == if named is some(range) { splits.find(season.weeks, range).size } else { 0 }
 
   var found = of_ages(season.weeks) + season.repeats.map(of_repeat)
+  prove found.count(warning => warning.file is :catches) == 0
   if named is some(range) { found.append(of_splits(season.weeks, range)) }
   found.sorted_by(warning => (Int(warning.file), warning.line))
 }
