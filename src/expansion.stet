@@ -184,7 +184,22 @@ fn expand_pool(weeks: [Week], min_rate: Percent) -> List<WeekResult> {
   }
 
   releases = weeks.flat_map(week => week.tags.filter_map(tag => tag.release))
-  sample = Sample {
+  sample = sample_of(weeks, releases, min_rate)
+  proof releases_are_one_per_code(weeks)
+  groups = groups_of(releases, weeks[0].stratum.year)
+  results = weeks.map(week => result_of(week, sample, groups))
+
+  proof groups_count_pool(groups, weeks, weeks[0].stratum.year)
+  proof shares_add_up(results, weeks, groups, sample, min_rate)
+  results
+}
+
+// `releases` has an item for each tag that was read.
+fn sample_of(weeks: [Week], releases: [Frozen<Release>], min_rate: Percent) -> Sample {
+  proved require not weeks.is_empty() and releases == releases_in(weeks)
+  claim is_sample_of(result, weeks, min_rate) by { read_tags_are_counted(weeks) }
+
+  Sample {
     first_week: weeks[0].stratum.week,
     last_week: weeks[weeks.size - 1].stratum.week,
     caught: pooling.total_caught(weeks),
@@ -193,41 +208,17 @@ fn expand_pool(weeks: [Week], min_rate: Percent) -> List<WeekResult> {
     tags_read: releases.size,
     is_thin: pooling.is_thin(weeks, min_rate),
   }
+}
 
-  proof read_tags_are_counted(weeks)
-  prove is_sample_of(sample, weeks, min_rate)
-
-  proof releases_are_one_per_code(weeks)
-  groups = groups_of(releases, weeks[0].stratum.year)
-  prove every group in groups {
-    group.tags == weeks.sum(week => tags_from(week, group.origin))
-  } by {
-    tags_are_counted_by_origin(weeks, group.origin, weeks[0].stratum.year)
-  }
-
-  prove every group in groups { are_codes_of(group.value, weeks) } by {
-    codes_are_counted(group.value, weeks, weeks[0].stratum.year)
-  }
-
-  prove every origin: Origin {
-    groups.any(group => group.origin == origin) or weeks.sum(week => tags_from(week, origin)) == 0
-  } by {
-    tags_are_counted_by_origin(weeks, origin, weeks[0].stratum.year)
-  }
-
-  prove are_groups_of(groups, weeks)
-
-  results = weeks.map(week => WeekResult {
+fn result_of(week: Week, sample: Sample, groups: [Frozen<Group>]) -> WeekResult {
+  WeekResult {
     stratum: week.stratum,
     caught: week.caught,
     sampled: week.sampled,
     releases: week.tags.filter_map(tag => tag.release),
     sample,
     outcome: outcome_of(week, sample, groups),
-  })
-
-  proof shares_add_up(results, weeks, groups, sample, min_rate)
-  results
+  }
 }
 
 pub fn origin_of(release: Release, year: Year) -> Origin {
@@ -244,32 +235,20 @@ fn groups_of(releases: [Frozen<Release>], year: Year) -> List<Frozen<Group>> {
     result.any(group => is_from(release.value, group.origin, year))
   }
 
-  var groups = List<Frozen<Group>>()
   by_origin = releases.group_by(release => origin_of(release.value, year))
-  proof sum_by_groups(releases, release => origin_of(release.value, year), by_origin, _ => 1)
-  for origin, members in by_origin {
-    invariant groups.size <= by_origin.size
-      and every at, group in groups { group.origin == by_origin.entry_list()[at].key }
-    invariant groups.sum(group => group.tags)
-      == by_origin.entry_list()[..groups.size].sum(entry => entry.value.size)
-    invariant groups.size + _rest.size() == by_origin.size
-    invariant every group in groups { is_group_in(group.value, releases, year) }
-
-    prove members.size == releases.count(release => is_from(release.value, origin, year))
-    proof filter_same(
-      releases,
-      release => origin_of(release.value, year) == origin,
-      release => is_from(release.value, origin, year),
-    )
-    prove are_one_per_code(members)
-    codes = codes_of(members)
-    prove are_codes_in(codes, members)
-    proof codes_count_in_pool(codes, members, releases, origin, year)
-    mean = mean_factor(codes, members.size)
-    groups.push(Frozen.of(Group { origin, codes, tags: members.size, release_factor: mean }))
-  }
-
+  groups = by_origin.keys().map(origin => group_of(origin, by_origin[origin]))
+  proof groups_count_releases(groups, by_origin, releases, year)
   groups.sorted_by(group => group.origin)
+}
+
+// `releases` has an item for each of the group's tags.
+fn group_of(origin: Origin, releases: [Frozen<Release>]) -> Frozen<Group> {
+  proved require not releases.is_empty() and are_one_per_code(releases)
+  claim result.origin == origin and is_group_of(result.value, releases)
+
+  codes = codes_of(releases)
+  tags = releases.size
+  Frozen.of(Group { origin, codes, tags, release_factor: mean_factor(codes, tags) })
 }
 
 // `releases` has an item for each of a group's tags.

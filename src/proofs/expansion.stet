@@ -29,6 +29,72 @@ spec fn is_group_in(group: Group, releases: [Frozen<Release>], year: Int) -> Boo
     and group.tags == releases.count(release => is_from(release.value, group.origin, year))
 }
 
+// Whether the group is made of just these tags.
+spec fn is_group_of(group: Group, members: [Frozen<Release>]) -> Bool {
+  members.size > 0
+    and group.tags == members.size
+    and are_codes_in(group.codes, members)
+    and is_mean_factor(group.release_factor, group.codes, group.tags)
+}
+
+// With one group for each origin, each read tag is counted once.
+proof fn groups_count_releases(
+  groups: [Frozen<Group>],
+  by_origin: Map<Origin, List<Frozen<Release>>>,
+  releases: [Frozen<Release>],
+  year: Year,
+) {
+  require every release in releases { by_origin.has(origin_of(release.value, year)) }
+  require every origin, members in by_origin {
+    identical(members, releases.filter(release => origin_of(release.value, year) == origin))
+  }
+
+  require groups.map(group => group.origin) == by_origin.keys()
+  require every group in groups { is_group_of(group.value, by_origin[group.origin]) }
+  claim groups.sum(group => group.tags) == releases.size
+  claim every group in groups { is_group_in(group.value, releases, year) } by {
+    filter_same(
+      releases,
+      release => origin_of(release.value, year) == group.origin,
+      release => is_from(release.value, group.origin, year),
+    )
+    codes_count_in_pool(group.codes, by_origin[group.origin], releases, group.origin, year)
+  }
+
+  sum_by_groups(releases, release => origin_of(release.value, year), by_origin, _ => 1)
+  prove groups.map(group => group.tags) == by_origin.entry_list().map(entry => entry.value.size)
+}
+
+// Groups that count the pool's read tags as one list also count them week by week.
+proof fn groups_count_pool(groups: [Frozen<Group>], weeks: [Week], year: Int) {
+  require every week in weeks { week.stratum.year == year }
+  require groups.all_distinct(group => group.origin)
+  require groups.sum(group => group.tags) == releases_in(weeks).size
+  require every group in groups { is_group_in(group.value, releases_in(weeks), year) }
+  require every release in releases_in(weeks) {
+    groups.any(group => is_from(release.value, group.origin, year))
+  }
+
+  claim are_groups_of(groups, weeks)
+
+  read_tags_are_counted(weeks)
+  prove every group in groups {
+    group.tags == weeks.sum(week => tags_from(week, group.origin))
+  } by {
+    tags_are_counted_by_origin(weeks, group.origin, year)
+  }
+
+  prove every group in groups { are_codes_of(group.value, weeks) } by {
+    codes_are_counted(group.value, weeks, year)
+  }
+
+  prove every origin: Origin {
+    groups.any(group => group.origin == origin) or weeks.sum(week => tags_from(week, origin)) == 0
+  } by {
+    tags_are_counted_by_origin(weeks, origin, year)
+  }
+}
+
 proof fn tags_are_counted_by_origin(weeks: [Week], origin: Origin, year: Int) {
   require every week in weeks { week.stratum.year == year }
   claim releases_in(weeks).count(release => is_from(release.value, origin, year))
