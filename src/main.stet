@@ -4,62 +4,14 @@
 import cli
 import io
 import system
-import ./expansion
+import ./command_line { Options }
+import ./expansion { WeekResult }
 import ./linking
-import ./pooling
-import ./problem { FileKind, Problem, Refusal }
+import ./problem { Problem, Refusal }
 import ./records
 import ./report
 import ./summary
 import ./warnings
-import ./week_range { WeekRange }
-
-// Estimates which hatcheries a fishery's salmon came from, and prints the estimates as CSV.
-data Options {
-  releases: cli.File,  // columns: tag_code, hatchery, species, brood_year, tagged, untagged
-  catches: cli.File,  // columns: area, species, year, week, caught, sampled
-  recoveries: cli.File,  // columns: recovery_id, area, species, year, week, tag_code
-  min_rate: pooling.Percent = 20,  // pool a week if less than this much of its catch was sampled
-  pool: WeekRange?,  // pool these weeks whatever their sampling rates, as in 31-33
-  season: Bool,  // sum up the season, with standard errors, in place of the weekly report
-  totals: Bool,  // add up the areas, and leave out the factors
-  exact: Bool,  // print fractions in place of rounded decimals
-}
-
-Options is cli.Cli {
-  releases as "RELEASES",
-  catches as "CATCHES",
-  recoveries as "RECOVERIES",
-  min_rate as "--min-rate PERCENT",
-  pool as "--pool FIRST-LAST"
-}
-
-fn Options.file(self, kind: FileKind) -> cli.File {
-  match kind {
-    :releases => @releases
-    :catches => @catches
-    :recoveries => @recoveries
-  }
-}
-
-// cli lets a second --pool replace the first, and blames `--pool 31 33` on the number of files. So
-// this looks at the arguments themselves.
-fn pool_error() -> cli.Error? {
-  args = Env.args().map(arg => "{arg}")
-  var values = List<Text>()
-  for at, arg in args {
-    if arg == "--" { break }
-    if arg == "--pool" { values.push(args.get(at + 1) else "") }
-    if arg.strip_prefix("--pool=") is some(value) { values.push(value) }
-  }
-
-  if values.size > 1 {
-    return cli.invalid("expand-tags", "--pool can only be given once")
-  }
-
-  if values.all(value => WeekRange.read(value) is not none) { return none }
-  cli.invalid("expand-tags", "--pool takes two weeks from 1 to 54, the earlier first, as in 31-33")
-}
 
 fn read_season(options: Options) -> linking.Season {
   linking.link(
@@ -69,6 +21,14 @@ fn read_season(options: Options) -> linking.Season {
       io.read_text(options.recoveries.path()),
     )
   )
+}
+
+fn report_of(weeks: [WeekResult], kind: report.Kind, style: report.Style) -> Text {
+  match kind {
+    :by_area => report.by_area(weeks, style)
+    :totals => report.totals(weeks, style)
+    :season(areas) => report.season(summary.summarize(weeks, areas), areas, style)
+  }
 }
 
 fn message_of(problem: Problem, options: Options) -> Text {
@@ -124,9 +84,7 @@ fn main() -> u8 {
       and named == asked.pool
   }
 
-  options = cli.read<Options>("expand-tags") catch e { return cli.report(pool_error() else e) }
-  if pool_error() is some(e) { return cli.report(e) }
-
+  options = command_line.read() catch e { return cli.report(e) }
   season = read_season(options) catch e {
     match e {
       io.Error(error) => return io.report(2, "expand-tags: {error}")
@@ -145,16 +103,7 @@ fn main() -> u8 {
   }
 
   weeks = expansion.expand(season.weeks, options.min_rate, options.pool)
-  style: report.Style = if options.exact { :fractions } else { :decimals }
-  output = if options.season {
-    areas: summary.Areas = if options.totals { :together } else { :apart }
-    report.season(summary.summarize(weeks, areas), areas, style)
-  } else if options.totals {
-    report.totals(weeks, style)
-  } else {
-    report.by_area(weeks, style)
-  }
-
+  output = report_of(weeks, options.report(), options.style())
   io.with_stdout(add => add(output)) catch e {
     return io.report(3, "expand-tags: the output is incomplete: {e}")
   }

@@ -5,6 +5,9 @@ import ./fraction { Fraction }
 import ./note { Note }
 import ./summary { Areas, Block, Evidence, Total }
 
+// The weekly report by area, the weekly totals, or the summary of the season.
+pub type Kind = by_area | totals | season(Areas)
+
 // Decimals are for a spreadsheet, which would take 5/4 for a date. Fractions are for a program.
 pub type Style = decimals | fractions
 
