@@ -3,11 +3,11 @@
 // Reads the three files, and writes the estimates to standard output.
 import cli
 import io
-import system
 import ./command_line { Options }
 import ./expansion { WeekResult }
 import ./linking
-import ./problem { Problem, Refusal }
+import ./messages
+import ./problem { Refusal }
 import ./records
 import ./report
 import ./summary
@@ -29,15 +29,6 @@ fn report_of(weeks: [WeekResult], kind: report.Kind, style: report.Style) -> Tex
     :totals => report.totals(weeks, style)
     :season(areas) => report.season(summary.summarize(weeks, areas), areas, style)
   }
-}
-
-fn message_of(problem: Problem, options: Options) -> Text {
-  other = problem.other else return problem.message
-  "{problem.message} at {options.file(other.file).text()}:{other.line}"
-}
-
-fn log_at(file: cli.File, line: Int, message: Str) {
-  Log.line(system.unquoted_line("{file.text()}:{line}: {message}"))
 }
 
 fn main() -> u8 {
@@ -89,19 +80,13 @@ fn main() -> u8 {
     match e {
       io.Error(error) => return io.report(2, "expand-tags: {error}")
       Refusal(refusal) => {
-        for problem in refusal.problems {
-          log_at(options.file(problem.file), problem.line, message_of(problem, options))
-        }
-
+        messages.log_refusal(refusal, options)
         return 1
       }
     }
   }
 
-  for warning in warnings.of_season(season, options.pool) {
-    log_at(options.file(warning.file), warning.line, "warning: {warning.message}")
-  }
-
+  messages.log_warnings(warnings.of_season(season, options.pool), options)
   weeks = expansion.expand(season.weeks, options.min_rate, options.pool)
   output = report_of(weeks, options.report(), options.style())
   io.with_stdout(add => add(output)) catch e {
