@@ -24,6 +24,9 @@ fn read_season(options: Options) -> linking.Season {
 }
 
 fn report_of(weeks: [WeekResult], kind: report.Kind, style: report.Style) -> Text {
+  proved require every week in weeks { expansion.has_rows_for_tags(week) }
+  proved require every week in weeks { expansion.adds_up(week.outcome, week.caught) }
+
   match kind {
     :by_area => report.by_area(weeks, style)
     :totals => report.totals(weeks, style)
