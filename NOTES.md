@@ -67,7 +67,7 @@ These are reported once all the rows can be read.
   `pool_last_week`, and has its pool's notes `thin` and `no_tag_read`. With the latter, its 0 fish
   are unknown. A pool of only closed weeks isn't thin.
 - The numbers of `--pool` may have leading zeros, as in `05-09`, which a warning leaves out. They
-  may have no sign or space. Any other option may be given twice, and the last one counts.
+  may have no sign or space.
 
 ### Warnings and reports
 
@@ -83,4 +83,3 @@ These are reported once all the rows can be read.
   the last decimal. A negative `fish` or `percent` that rounds to zero is printed as `-0.00`.
 - Without `--exact`, the output is written for a spreadsheet: a cell that could run as a formula
   gets a `'`, a row with a minus sign may be quoted, and text that isn't ASCII gets a byte-order mark.
-  An area such as `8-2` is written as it is, though a spreadsheet may take it for a date.

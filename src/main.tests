@@ -1,6 +1,32 @@
-// How a run ends when it fails. The tests of each rule are beside the module that has it.
+// The example in README.md, and how a run ends when it fails. The tests of each rule are beside the
+// module that has it.
 import server/scenarios { CommandResult, run_command, start_command, write_file }
-import ./tool { with_tool, write_catches, write_recoveries, write_releases }
+import ./tool { weekly_report, with_tool, write_catches, write_recoveries, write_releases }
+
+const example_releases: [u8] = embed "../example/releases.csv"
+const example_catches: [u8] = embed "../example/catches.csv"
+const example_recoveries: [u8] = embed "../example/recoveries.csv"
+
+test "the files in example/ give the weekly report that README.md shows" with scenarios {
+  with_tool(() => {
+    write_file("r", example_releases)
+    write_file("c", example_catches)
+    write_file("t", example_recoveries)
+    expect run_command("r c t") == weekly_report([
+      "7B,chinook,2026,31,hatchery,Cedar Creek,4,26.67,,400,120,31,31,400,120,3,2,2,2,3.3333,1.5000,2.6667,1.0000,210101 (1 x 4.0000) 210102 (1 x 1.3333)",
+      "7B,chinook,2026,31,unassigned,,,373.33,,400,120,31,31,400,120,3,2,,,,,,,",
+      "7B,chinook,2026,32,hatchery,Alder Bay,3,11.12,,600,30,32,33,1000,250,3,3,1,2,4.0000,1.0000,2.0000,0.6950,050311 (2 x 2.0000)",
+      "7B,chinook,2026,32,hatchery,Cedar Creek,4,9.12,,600,30,32,33,1000,250,3,3,0,1,4.0000,1.0000,4.0000,0.5700,210101 (1 x 4.0000)",
+      "7B,chinook,2026,32,unassigned,,,579.76,,600,30,32,33,1000,250,3,3,,,,,,,",
+      "7B,chinook,2026,33,hatchery,Alder Bay,3,4.88,,400,220,32,33,1000,250,3,3,1,2,4.0000,1.0000,2.0000,0.3050,050311 (2 x 2.0000)",
+      "7B,chinook,2026,33,hatchery,Cedar Creek,4,6.88,,400,220,32,33,1000,250,3,3,1,1,4.0000,1.0000,4.0000,0.4300,210101 (1 x 4.0000)",
+      "7B,chinook,2026,33,unassigned,,,388.24,,400,220,32,33,1000,250,3,3,,,,,,,",
+      "7B,chinook,2026,34,unknown,,,150.00,not_sampled,150,0,34,34,150,0,0,0,,,,,,,",
+      "7C,chinook,2026,31,hatchery,Cedar Creek,4,16.00,,200,50,31,31,200,50,1,1,1,1,4.0000,1.0000,4.0000,1.0000,210101 (1 x 4.0000)",
+      "7C,chinook,2026,31,unassigned,,,184.00,,200,50,31,31,200,50,1,1,,,,,,,",
+    ])
+  })
+}
 
 test "bad records give their lines, and no estimates" with scenarios {
   with_tool(() => {
