@@ -75,6 +75,11 @@ pub fn summarize(weeks: [WeekResult], areas: Areas) -> List<Block> {
     filter_same(weeks, week => key_of(week, areas) == key, week => is_in(week, key, areas))
   }
 
+  // Each key came from a week. Without this step, the proof needs a long search.
+  prove every key in keys {
+    any week in weeks { is_in(week, key, areas) }
+  }
+
   keys.map(key => block_of(key, by_key[key]))
 }
 

@@ -53,6 +53,7 @@ proof fn groups_count_releases(
   require every group in groups { is_group_of(group.value, by_origin[group.origin]) }
   claim groups.sum(group => group.tags) == releases.size
   claim every group in groups { is_group_in(group.value, releases, year) } by {
+    // The code groups by `origin_of`, and the claims by `is_from`, which agree.
     filter_same(
       releases,
       release => origin_of(release.value, year) == group.origin,
@@ -78,6 +79,8 @@ proof fn groups_count_pool(groups: [Frozen<Group>], weeks: [Week], year: Int) {
   claim are_groups_of(groups, weeks)
 
   read_tags_are_counted(weeks)
+
+  // Each group has the tags of its origin from every week.
   prove every group in groups {
     group.tags == weeks.sum(week => tags_from(week, group.origin))
   } by {

@@ -36,7 +36,6 @@ pub proof fn sum_matches(total: Fraction, terms: [Fraction], ratios: [Ratio]) {
   claim total.ratio().matches(sum_of(ratios))
 
   sums_match(terms.map(term => term.ratio()), ratios)
-  matches_chain(total.ratio(), sum_of(terms.map(term => term.ratio())), sum_of(ratios))
 }
 
 proof fn ratios_add(first: Fraction, second: Fraction, both: Fraction, a: Ratio, b: Ratio) {
